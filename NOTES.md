@@ -1,0 +1,20 @@
+# Notes
+
+## Open questions about the spec
+- **Does "no reading belongs to two anchors" cover baselines?** It's taken to. So under the midpoint
+  rule, and when overlaps are dropped, a baseline reaches back no further than the end of the
+  previous anchor's window. Anchors that are close together may then have too little baseline.
+- **When two windows overlap, are both dropped?** Both are, since each shows the other's event.
+- **Where is the midpoint if a window reaches further one way than the other?** It's halfway between
+  the anchors, but only the overlap is divided. A reading that one window alone covers stays in it.
+- **What if a step holds several readings?** They're averaged. No total is offered, since a total
+  would count a missing reading as zero.
+
+## Rules that must always hold
+1. A missing reading never counts as zero, whether in a window, a baseline or a summary.
+2. Under the midpoint rule, no reading belongs to two anchors, and none is lost by the cut.
+3. Every anchor is either used or listed with its reason for exclusion, exactly once.
+4. A reading shows up at its true distance from its anchor, and nowhere else.
+5. An offset's count is the number of anchors behind its summary, and each of them weighs the same.
+6. A window is measured only against its own baseline, which ends no later than its anchor.
+7. No result is infinite or NaN.

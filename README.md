@@ -1,0 +1,4 @@
+# lineup
+
+Cuts a window of readings around each anchor event, lines the windows up at zero and summarizes each
+offset.
