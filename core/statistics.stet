@@ -1,0 +1,54 @@
+// Means and summaries of finite numbers. Their results are finite too, and don't depend on the
+// order of the numbers.
+import math
+import sorted
+
+// Describes a list of values. The quartiles and the median interpolate between neighboring values.
+pub data Summary {
+  mean: F64,
+  min: F64,
+  lower_quartile: F64,
+  median: F64,
+  upper_quartile: F64,
+  max: F64,
+}
+
+// Returns none if there are no values.
+pub fn mean(values: [F64]) -> F64? {
+  claim (result is none) == values.is_empty()
+
+  if values.size <= 1 { return values.first() }
+  direct = mean_unless_overflow(values)
+  if direct.is_finite() { return direct }
+
+  // The total is too large for a float, though a mean never is. No list has 2^64 items, so the
+  // total fits once it's scaled down by that much.
+  mean_unless_overflow(values.map(value => value.ldexp(-64))).ldexp(64)
+}
+
+fn mean_unless_overflow(values: [F64]) -> F64 {
+  count = F64(values.size)
+  var total = math.ExactSum.new()
+  total.add_all(values)
+  estimate = total.value() / count
+
+  // Adding what the estimate left out makes the mean of equal values exactly that value.
+  total.add_product(-estimate, count)
+  estimate + total.value() / count
+}
+
+// Returns none if there are no values.
+pub fn summarize(values: [F64]) -> Summary? {
+  claim (result is none) == values.is_empty()
+
+  average = try mean(values)
+  ranked = sorted.quantiles(values, [0.0, 0.25, 0.5, 0.75, 1.0]) else panic("a value is NaN")
+  Summary {
+    mean: average,
+    min: ranked[0],
+    lower_quartile: ranked[1],
+    median: ranked[2],
+    upper_quartile: ranked[3],
+    max: ranked[4],
+  }
+}

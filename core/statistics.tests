@@ -1,0 +1,42 @@
+test "no values have no mean and no summary" {
+  expect mean([]) is none
+  expect summarize([]) is none
+}
+
+test "a summary interpolates between neighboring values" {
+  expect summarize([10.0, 1.0, 3.0, 2.0]) == Summary {
+    mean: 4.0,
+    min: 1.0,
+    lower_quartile: 1.75,
+    median: 2.5,
+    upper_quartile: 4.75,
+    max: 10.0,
+  }
+}
+
+test "the mean of equal values is that value" {
+  value = each(0.1, -0.7, 5e-324, F64.max_value(), F64.min_value())
+  expect mean(List.filled(each(1..12), value)) == value
+}
+
+test "large values cancel without losing small ones" { expect mean([1e100, 3.0, -1e100]) == 1.0 }
+
+fn is_in_order(summary: Summary) -> Bool {
+  Summary { mean: average, min: low, lower_quartile, median, upper_quartile, max: high } = summary
+  low.is_finite()
+    and high.is_finite()
+    and low <= average <= high
+    and low <= lower_quartile <= median <= upper_quartile <= high
+}
+
+test "values at the ends of the range give a finite summary" {
+  ends = [F64.min_value(), -1e308, 0.0, 5e-324, 1e308, F64.max_value()]
+  values = [each(ends), each(ends), each(ends)]
+  expect summarize(values) is some(summary) and is_in_order(summary)
+}
+
+test "a summary is finite and in order, whatever the order of its values" (numbers: List<F64>) {
+  values = numbers.filter(number => number.is_finite())
+  expect summarize(values) == summarize(values.reversed())
+  if summarize(values) is some(summary) { expect is_in_order(summary) }
+}
