@@ -1,0 +1,27 @@
+// Keeps the readings that have a value in order of time, and finds those around an anchor.
+import ./spans { Span }
+import ./statistics
+
+// A value of none says that the reading is missing, which is the same as leaving it out.
+pub data Reading { at: Int, value: F64? }
+
+// A reading that isn't missing.
+pub data Sample { at: Int, value: F64 }
+
+// Returns the readings that aren't missing, earliest first.
+pub fn samples_of(readings: [Reading]) -> List<Sample> {
+  var samples = readings.filter_map(reading => Sample { at: reading.at, value: try reading.value })
+  samples.sort_by_int(sample => sample.at)
+  samples
+}
+
+// Returns the samples whose offset from the anchor is in the span. They have to be in order.
+pub fn around(samples: [Sample], anchor: Int, span: Span) -> [Sample] {
+  // The span may reach past the first or the last Int.
+  start = samples.partition_point(sample => sample.at < i128(anchor) + span.from)
+  end = samples.partition_point(sample => sample.at < i128(anchor) + span.to)
+  samples[start..end]
+}
+
+// Returns the mean of the samples' values, or none if there are no samples.
+pub fn level(samples: [Sample]) -> F64? { statistics.mean(samples.map(sample => sample.value)) }

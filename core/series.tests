@@ -1,0 +1,29 @@
+fn at_times(times: [Int]) -> List<Sample> {
+  samples_of(times.map(at => Reading { at, value: 1.0 }))
+}
+
+test "missing readings are left out, zeros are kept, and the rest are put in order" {
+  readings = [
+    Reading { at: 3, value: 0.0 },
+    Reading { at: 2, value: none },
+    Reading { at: 1, value: 5.0 },
+  ]
+
+  expect samples_of(readings) == [Sample { at: 1, value: 5.0 }, Sample { at: 3, value: 0.0 }]
+}
+
+test "a span has its first offset and not its last" {
+  samples = at_times([7, 8, 8, 10, 11, 12])
+  expect around(samples, 10, Span { from: -2, to: 2 }).map(sample => sample.at) == [8, 8, 10, 11]
+}
+
+test "searching agrees with looking at every sample" (times: List<Int>, anchor: Int, span: Span) {
+  samples = at_times(times)
+  expect around(samples, anchor, span)
+    == samples.filter(sample => span.from <= i128(sample.at) - anchor < span.to)
+}
+
+test "no samples have no level" {
+  expect level([]) is none
+  expect level([Sample { at: 1, value: 2.0 }, Sample { at: 1, value: 5.0 }]) == 3.5
+}

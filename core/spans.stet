@@ -1,0 +1,50 @@
+// Stretches of the relative axis, on which an anchor is at 0.
+
+// The offsets from `from` up to `to`, which is left out.
+pub data Span { from: Int, to: Int } where from <= to
+
+// Returns the offsets that are in both spans.
+pub fn Span.within(self, other: Span) -> Span {
+  claim every offset: Int {
+    result.covers(offset) == (@covers(offset) and other.covers(offset))
+  }
+
+  from = max(@from, other.from)
+  Span { from, to: max(from, min(@to, other.to)) }
+}
+
+pub spec fn Span.covers(self, offset: Int) -> Bool { @from <= offset < @to }
+
+// A window starts `before` its anchor and ends just short of `after` it. Both are whole numbers of
+// steps, so that every step is as long as the others and one of them starts at the anchor.
+pub data Window { before: Int, after: Int, step: Int }
+
+pub fn Window.is_valid(self) -> Bool {
+  @step > 0
+    and @before >= 0
+    and @after >= 0
+    and @before % @step == 0
+    and @after % @step == 0
+    and @before.checked_add(@after) is some(length)
+    and length > 0
+}
+
+pub fn Window.span(self) -> Span {
+  require @is_valid()
+
+  Span { from: -@before, to: @after }
+}
+
+// Returns the window's steps, earliest first.
+pub fn Window.steps(self) -> List<Span> {
+  require @is_valid()
+  claim result.size * @step == @before + @after
+  claim every k, span in result {
+    span.from == k * @step - @before and span.to == span.from + @step
+  }
+
+  List.filled_by((@before + @after) / @step, k => {
+    from = k * @step - @before
+    Span { from, to: from + @step }
+  })
+}
