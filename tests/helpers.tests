@@ -1,0 +1,29 @@
+import lineup { Lineup, Reading, Window }
+
+// Returns a reading for each of the days 0, 1, 2 and so on.
+pub fn daily(values: [F64?]) -> List<Reading> {
+  List.filled_by(values.size, at => Reading { at, value: values[at] })
+}
+
+// Returns readings whose values are their days, so that a result shows where each one went.
+pub fn numbered(days: Size) -> List<Reading> {
+  List.filled_by(days, at => Reading { at, value: F64(at) })
+}
+
+pub fn days(before: Int, after: Int) -> Window { Window { before, after, step: 1 } }
+
+pub fn means(found: Lineup) -> List<F64?> { found.offsets.map(offset => offset.summary?.mean) }
+
+pub fn counts(found: Lineup) -> List<Int> { found.offsets.map(offset => Int(offset.count)) }
+
+// Shows each used anchor's values, with a dash where it has none.
+pub fn rows(found: Lineup) -> List<Text> {
+  found.used.map(track => {
+    cells = track.values.map(value => value.map(number => "{number}") else "-")
+    "{track.anchor}: {cells.join(" ")}"
+  })
+}
+
+pub fn reasons(found: Lineup) -> List<Text> {
+  found.excluded.map(exclusion => "{exclusion.anchor}: {exclusion.reason}")
+}
