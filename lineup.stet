@@ -6,11 +6,16 @@
 
 pub module
 
+import ./core/collisions
+import ./core/reasons
 import ./core/series { Sample }
 import ./core/spans
 import ./core/statistics
+import ./core/timeline { Event }
 
+pub type Overlap = collisions.Overlap
 pub type Reading = series.Reading
+pub type Reason = reasons.Reason
 pub type Span = spans.Span
 pub type Summary = statistics.Summary
 pub type Window = spans.Window
@@ -26,21 +31,11 @@ pub data Offset { offset: Int, count: Size, summary: Summary? }
 // One anchor's window.
 pub data Track {
   anchor: Size,        // The anchor's position in the list that was given.
+  span: Span,          // The part of the window that it kept, which is all of it unless it was cut.
   values: List<F64?>,  // One for each of the Lineup's offsets, and none where there's no reading.
 }
 
 pub data Exclusion { anchor: Size, reason: Reason }
-
-// Why an anchor wasn't used.
-pub type Reason = no_readings
-
-Reason is Shown {
-  fn text(self) -> Text {
-    match self {
-      :no_readings => "no readings in its window"
-    }
-  }
-}
 
 // Why a whole call was refused. `not_finite` has the position of the first such reading.
 pub type Problem = invalid_window | not_finite(Size)
@@ -56,7 +51,8 @@ Problem is Shown {
 
 // Lines up the readings around each of the anchors' times. Neither list has to be in order. If a
 // step has several readings, their mean is the anchor's value there.
-pub fn line_up(readings: [Reading], anchors: [Int], window: Window) -> Lineup fails Problem {
+pub fn line_up(readings: [Reading], anchors: [Int], window: Window, overlap: Overlap) -> Lineup
+    fails Problem {
   if not window.is_valid() { fail :invalid_window }
   if readings.find_where(reading => reading.value is some(value) and not value.is_finite())
       is some(index) {
@@ -64,9 +60,10 @@ pub fn line_up(readings: [Reading], anchors: [Int], window: Window) -> Lineup fa
   }
 
   samples = series.samples_of(readings)
+  events = timeline.events_of(anchors)
   var used = List<Track>(), excluded = List<Exclusion>()
   for anchor, at in anchors {
-    track = cut_track(samples, anchor, at, window) catch reason {
+    track = cut_track(samples, events, Event { anchor, at }, window, overlap) catch reason {
       excluded.push(Exclusion { anchor, reason })
       continue
     }
@@ -77,13 +74,19 @@ pub fn line_up(readings: [Reading], anchors: [Int], window: Window) -> Lineup fa
   Lineup { offsets: summarize_offsets(used, window), used, excluded }
 }
 
-fn cut_track(samples: [Sample], anchor: Size, at: Int, window: Window) -> Track fails Reason {
-  nearby = series.around(samples, at, window.span())
-  if nearby.is_empty() { fail :no_readings }
-  Track {
-    anchor,
-    values: window.steps().map(step => series.level(series.around(nearby, at, step))),
-  }
+fn cut_track(
+  samples: [Sample],
+  events: [Event],
+  event: Event,
+  window: Window,
+  overlap: Overlap,
+) -> Track fails Reason {
+  room = collisions.room_for(event, timeline.neighbors_of(event, events), window, overlap)
+  span = window.span().within(room)
+  kept = series.around(samples, event.at, span)
+  if kept.is_empty() { fail :no_readings }
+  values = window.steps().map(step => series.level(series.around(kept, event.at, step)))
+  Track { anchor: event.anchor, span, values }
 }
 
 fn summarize_offsets(tracks: [Track], window: Window) -> List<Offset> {

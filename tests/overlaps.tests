@@ -1,0 +1,54 @@
+import lineup { Reading, Span, Window, line_up }
+import ./helpers { counts, daily, days, numbered, reasons, rows }
+
+test "shared windows are whole, even for anchors at the same time" {
+  found = line_up(numbered(20), [5, 7, 7], days(2, 2), :share)
+  expect rows(found) == ["0: 3 4 5 6", "1: 5 6 7 8", "2: 5 6 7 8"]
+}
+
+test "a reading goes to the nearest anchor" {
+  found = line_up(numbered(20), [8, 5], days(3, 3), :midpoint)
+  expect rows(found) == ["0: - - 7 8 9 10", "1: 2 3 4 5 6 -"]
+  expect found.used.map(track => track.span) == [Span { from: -1, to: 3 }, Span { from: -3, to: 2 }]
+  expect counts(found) == [1, 1, 2, 2, 2, 1]
+}
+
+test "a reading on the midpoint goes to the later anchor" {
+  found = line_up(numbered(20), [5, 9], days(3, 3), :midpoint)
+  expect rows(found) == ["0: 2 3 4 5 6 -", "1: - 7 8 9 10 11"]
+}
+
+test "a window can be cut on both sides" {
+  found = line_up(numbered(20), [4, 5, 6], days(2, 2), :midpoint)
+  expect rows(found) == ["0: 2 3 4 -", "1: - - 5 -", "2: - - 6 7"]
+}
+
+test "only the overlap is divided, however lopsided the window" {
+  expect rows(line_up(numbered(20), [5, 11], days(1, 6), :midpoint))
+    == ["0: 4 5 6 7 8 9 -", "1: 10 11 12 13 14 15 16"]
+  expect rows(line_up(numbered(20), [6, 12], days(6, 1), :midpoint))
+    == ["0: 0 1 2 3 4 5 6", "1: - 7 8 9 10 11 12"]
+}
+
+test "a midpoint inside a step divides that step's readings" {
+  found = line_up(numbered(20), [4, 8], Window { before: 4, after: 4, step: 4 }, :midpoint)
+  expect rows(found) == ["0: 1.5 4.5", "1: 6.5 9.5"]
+}
+
+test "of anchors at the same time, the first gets the window" {
+  found = line_up(numbered(20), [5, 9, 5, 5], days(1, 1), :midpoint)
+  expect rows(found) == ["0: 4 5", "1: 8 9"]
+  expect reasons(found) == ["2: at the same time as anchor 0", "3: at the same time as anchor 0"]
+}
+
+test "a cut can leave an anchor with no readings" {
+  found = line_up(daily([1.0]), [0, 1], days(2, 2), :midpoint)
+  expect rows(found) == ["0: - - 1 -"]
+  expect reasons(found) == ["1: no readings in its window"]
+}
+
+test "anchors may be further apart than an Int can count" {
+  anchors = [Int.min_value(), Int.max_value()]
+  readings = anchors.map(at => Reading { at, value: 1.0 })
+  expect rows(line_up(readings, anchors, days(1, 2), :midpoint)) == ["0: - 1 -", "1: - 1 -"]
+}
