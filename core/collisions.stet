@@ -7,6 +7,7 @@ import ./timeline { Event, Neighbors }
 pub type Overlap =
   | share     // Each window is whole, so a reading may count for several anchors.
   | midpoint  // A reading in several windows goes to the nearest anchor, or the later one in a tie.
+  | drop      // Every window that overlaps another is excluded.
 
 // Returns the offsets from which an anchor may take readings.
 pub fn room_for(event: Event, neighbors: Neighbors, window: Window, overlap: Overlap) -> Span
@@ -17,6 +18,9 @@ pub fn room_for(event: Event, neighbors: Neighbors, window: Window, overlap: Ove
     :share => return Span { from: Int.min_value(), to: window.after }
     :midpoint => if neighbors.twin is some(twin) and twin.anchor < event.anchor {
       fail :same_time_as(twin.anchor)
+    }
+    :drop => if overlapping(event, neighbors, window) is some(other) {
+      fail :overlaps(other.anchor)
     }
   }
 
@@ -34,6 +38,15 @@ pub fn room_for(event: Event, neighbors: Neighbors, window: Window, overlap: Ove
   }
 
   Span { from, to }
+}
+
+// Returns a neighbor whose window overlaps the event's. Windows that only touch don't overlap.
+fn overlapping(event: Event, neighbors: Neighbors, window: Window) -> Event? {
+  length = i128(window.before) + window.after
+  if neighbors.twin is some(twin) { return twin }
+  if neighbors.earlier is some(earlier) and i128(event.at) - earlier.at < length { return earlier }
+  if neighbors.later is some(later) and i128(later.at) - event.at < length { return later }
+  none
 }
 
 // Returns the time at which the earlier anchor's window ends. It's cut at the midpoint, but keeps

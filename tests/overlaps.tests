@@ -1,4 +1,4 @@
-import lineup { Reading, Span, Window, line_up }
+import lineup { Overlap, Reading, Span, Window, line_up }
 import ./helpers { counts, daily, days, numbered, reasons, rows }
 
 test "shared windows are whole, even for anchors at the same time" {
@@ -47,8 +47,32 @@ test "a cut can leave an anchor with no readings" {
   expect reasons(found) == ["1: no readings in its window"]
 }
 
+test "every window in a chain of overlaps is dropped" {
+  found = line_up(numbered(30), [8, 20, 2, 5], days(2, 2), :drop)
+  expect rows(found) == ["1: 18 19 20 21"]
+  expect reasons(found) == [
+    "0: overlaps the window of anchor 3",
+    "2: overlaps the window of anchor 3",
+    "3: overlaps the window of anchor 2",
+  ]
+}
+
+test "windows that only touch are whole under every rule" {
+  found = line_up(numbered(20), [3, 7], days(3, 1), each(Overlap.all))
+  expect rows(found) == ["0: 0 1 2 3", "1: 4 5 6 7"]
+}
+
+test "anchors at the same time drop each other" {
+  expect reasons(line_up(numbered(20), [5, 5], days(1, 1), :drop))
+    == ["0: overlaps the window of anchor 1", "1: overlaps the window of anchor 0"]
+}
+
+test "an anchor with no readings still makes its neighbor drop" {
+  expect line_up(daily([1.0]), [1, 2], days(1, 1), :drop).used.is_empty()
+}
+
 test "anchors may be further apart than an Int can count" {
   anchors = [Int.min_value(), Int.max_value()]
   readings = anchors.map(at => Reading { at, value: 1.0 })
-  expect rows(line_up(readings, anchors, days(1, 2), :midpoint)) == ["0: - 1 -", "1: - 1 -"]
+  expect rows(line_up(readings, anchors, days(1, 2), each(Overlap.all))) == ["0: - 1 -", "1: - 1 -"]
 }
