@@ -6,6 +6,7 @@
 
 pub module
 
+import ./core/baselines
 import ./core/collisions
 import ./core/reasons
 import ./core/series { Sample }
@@ -13,9 +14,13 @@ import ./core/spans
 import ./core/statistics
 import ./core/timeline { Event }
 
+pub type Baseline = baselines.Baseline
+pub type Level = baselines.Level
+pub type Measure = baselines.Measure
 pub type Overlap = collisions.Overlap
 pub type Reading = series.Reading
 pub type Reason = reasons.Reason
+pub type Shortfall = reasons.Shortfall
 pub type Span = spans.Span
 pub type Summary = statistics.Summary
 pub type Window = spans.Window
@@ -32,18 +37,21 @@ pub data Offset { offset: Int, count: Size, summary: Summary? }
 pub data Track {
   anchor: Size,        // The anchor's position in the list that was given.
   span: Span,          // The part of the window that it kept, which is all of it unless it was cut.
+  baseline: Level?,    // What its values were measured against, if a baseline was asked for.
   values: List<F64?>,  // One for each of the Lineup's offsets, and none where there's no reading.
 }
 
 pub data Exclusion { anchor: Size, reason: Reason }
 
 // Why a whole call was refused. `not_finite` has the position of the first such reading.
-pub type Problem = invalid_window | not_finite(Size)
+pub type Problem = invalid_window | invalid_baseline | not_finite(Size)
 
 Problem is Shown {
   fn text(self) -> Text {
     match self {
-      :invalid_window => "a window needs a positive step, and a whole number of steps on each side, at least one in all"
+      :invalid_window =>
+        "a window must be one or more whole steps, with its anchor on a step's edge"
+      :invalid_baseline => "a baseline needs from < to <= 0 and min_readings >= 1"
       :not_finite(index) => "reading {index} is infinite or NaN; use none for a missing value"
     }
   }
@@ -51,19 +59,23 @@ Problem is Shown {
 
 // Lines up the readings around each of the anchors' times. Neither list has to be in order. If a
 // step has several readings, their mean is the anchor's value there.
-pub fn line_up(readings: [Reading], anchors: [Int], window: Window, overlap: Overlap) -> Lineup
-    fails Problem {
+pub fn line_up(
+  readings: [Reading],
+  anchors: [Int],
+  window: Window,
+  overlap: Overlap,
+  baseline: Baseline? = none,
+) -> Lineup fails Problem {
   if not window.is_valid() { fail :invalid_window }
-  if readings.find_where(reading => reading.value is some(value) and not value.is_finite())
-      is some(index) {
-    fail :not_finite(index)
-  }
+  if baseline is some(given) and not given.is_valid() { fail :invalid_baseline }
+  if readings.find_where(is_not_finite) is some(index) { fail :not_finite(index) }
 
   samples = series.samples_of(readings)
   events = timeline.events_of(anchors)
   var used = List<Track>(), excluded = List<Exclusion>()
   for anchor, at in anchors {
-    track = cut_track(samples, events, Event { anchor, at }, window, overlap) catch reason {
+    event = Event { anchor, at }
+    track = cut_track(samples, events, event, window, overlap, baseline) catch reason {
       excluded.push(Exclusion { anchor, reason })
       continue
     }
@@ -74,19 +86,28 @@ pub fn line_up(readings: [Reading], anchors: [Int], window: Window, overlap: Ove
   Lineup { offsets: summarize_offsets(used, window), used, excluded }
 }
 
+fn is_not_finite(reading: Reading) -> Bool {
+  reading.value is some(value) and not value.is_finite()
+}
+
 fn cut_track(
   samples: [Sample],
   events: [Event],
   event: Event,
   window: Window,
   overlap: Overlap,
+  baseline: Baseline?,
 ) -> Track fails Reason {
   room = collisions.room_for(event, timeline.neighbors_of(event, events), window, overlap)
   span = window.span().within(room)
   kept = series.around(samples, event.at, span)
   if kept.is_empty() { fail :no_readings }
   values = window.steps().map(step => series.level(series.around(kept, event.at, step)))
-  Track { anchor: event.anchor, span, values }
+
+  wanted = baseline else return Track { anchor: event.anchor, span, baseline: none, values }
+  level = baselines.level_for(wanted, samples, event.at, room)
+  measured = baselines.measure_all(values, wanted.measure, level.mean)
+  Track { anchor: event.anchor, span, baseline: level, values: measured }
 }
 
 fn summarize_offsets(tracks: [Track], window: Window) -> List<Offset> {

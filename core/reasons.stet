@@ -1,8 +1,14 @@
-// Why an anchor wasn't used. Other anchors are named by their positions in the caller's list.
+// Why an anchor wasn't used. If several reasons apply, it's the first of them here. Other anchors
+// are named by their positions in the caller's list.
 pub type Reason =
   | same_time_as(Size)  // Under the midpoint rule, an anchor listed earlier has this one's window.
   | overlaps(Size)      // Overlaps are dropped, and this is one of the anchors that it overlaps.
   | no_readings
+  | too_little_baseline(Shortfall)
+  | baseline_not_positive(F64)  // A ratio or a percent change needs a baseline above zero.
+  | overflow  // Measuring a value against the baseline gave more than an F64 can hold.
+
+pub data Shortfall { found: Size, needed: Int }
 
 Reason is Shown {
   fn text(self) -> Text {
@@ -10,6 +16,10 @@ Reason is Shown {
       :same_time_as(other) => "at the same time as anchor {other}"
       :overlaps(other) => "overlaps the window of anchor {other}"
       :no_readings => "no readings in its window"
+      :too_little_baseline(short) =>
+        "too little baseline ({short.found} of {short.needed.with_noun("reading")})"
+      :baseline_not_positive(mean) => "its baseline of {mean} isn't above zero"
+      :overflow => "a value is too large to measure against its baseline"
     }
   }
 }

@@ -1,0 +1,52 @@
+// Measures a window against the level of its anchor's earlier readings.
+import ./reasons { Reason, Shortfall }
+import ./series { Sample }
+import ./spans { Span }
+
+// The baseline is the mean of the readings at offsets from `from` up to `to`, which is left out. It
+// may lie inside the window or before it. An anchor with fewer than `min_readings` is excluded.
+pub data Baseline { from: Int, to: Int, min_readings: Int, measure: Measure }
+
+pub type Measure =
+  | difference      // value - baseline
+  | ratio           // value / baseline
+  | percent_change  // 100 * (value - baseline) / baseline
+
+// What one anchor's baseline came to: the offsets that it could use, the number of readings there,
+// and their mean.
+pub data Level { span: Span, count: Size, mean: F64 }
+
+pub fn Baseline.is_valid(self) -> Bool { @from < @to <= 0 and @min_readings >= 1 }
+
+// Works out an anchor's baseline from the samples in its room.
+pub fn level_for(baseline: Baseline, samples: [Sample], anchor: Int, room: Span) -> Level
+    fails Reason {
+  require baseline.is_valid()
+
+  span = Span { from: baseline.from, to: baseline.to }.within(room)
+  earlier = series.around(samples, anchor, span)
+  if earlier.size < baseline.min_readings {
+    fail :too_little_baseline(Shortfall { found: earlier.size, needed: baseline.min_readings })
+  }
+
+  mean = series.level(earlier) else panic("a baseline has at least one reading")
+
+  // Dividing by a negative baseline would show a rise as a fall.
+  if baseline.measure is not :difference and mean <= 0.0 { fail :baseline_not_positive(mean) }
+  Level { span, count: earlier.size, mean }
+}
+
+// Measures each value against the baseline's mean. One that's missing stays missing.
+pub fn measure_all(values: [F64?], measure: Measure, mean: F64) -> List<F64?> fails Reason {
+  measured = values.map(value => value.map(number => measure_one(number, measure, mean)))
+  if measured.any(value => value is some(number) and not number.is_finite()) { fail :overflow }
+  measured
+}
+
+fn measure_one(value: F64, measure: Measure, mean: F64) -> F64 {
+  match measure {
+    :difference => value - mean
+    :ratio => value / mean
+    :percent_change => 100.0 * (value - mean) / mean
+  }
+}

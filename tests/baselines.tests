@@ -1,0 +1,66 @@
+import lineup { Baseline, Level, Measure, Overlap, Shortfall, Span, line_up }
+import ./helpers { daily, days, means, numbered, reasons, rows }
+
+fn last_days(count: Int, min_readings: Int, measure: Measure = :difference) -> Baseline {
+  Baseline { from: -count, to: 0, min_readings, measure }
+}
+
+test "each window is measured against its own baseline" {
+  readings = daily([9.0, 11.0, 15.0, 200.0, 200.0, 150.0])
+  (measure, expected) = each(
+    (Measure.difference, "0: 1 5, 1: 0 -50"),
+    (Measure.ratio, "0: 1.1 1.5, 1: 1 0.75"),
+    (Measure.percent_change, "0: 10 50, 1: 0 -25"),
+  )
+
+  found = line_up(readings, [2, 5], days(1, 1), :share, last_days(2, 2, measure))
+  expect rows(found).join(", ") == expected
+}
+
+test "a baseline may end before the window starts" {
+  baseline = Baseline { from: -8, to: -5, min_readings: 3, measure: :difference }
+  found = line_up(numbered(20), [10], days(1, 1), :share, baseline)
+  expect found.used[0].baseline == Level { span: Span { from: -8, to: -5 }, count: 3, mean: 3.0 }
+  expect means(found) == [6.0, 7.0]
+}
+
+test "a missing reading neither lowers a baseline nor counts toward it" {
+  readings = daily([10.0, none, 20.0, 18.0, none])
+  expect rows(line_up(readings, [3], days(0, 2), :share, last_days(3, 2))) == ["0: 3 -"]
+  expect line_up(readings, [3], days(0, 2), :share, last_days(3, 3)).excluded[0].reason
+    == :too_little_baseline(Shortfall { found: 2, needed: 3 })
+}
+
+test "a baseline stops at the previous window, unless windows are shared" {
+  overlap = each(Overlap.all)
+  found = line_up(numbered(20), [4, 10], days(2, 2), overlap, last_days(8, 1))
+  expect found.used[1].baseline?.span
+    == Span { from: if overlap is :share { -8 } else { -4 }, to: 0 }
+}
+
+test "a midpoint can leave too little baseline, and the excluded anchor still cuts its neighbor" {
+  found = line_up(numbered(20), [5, 9], days(3, 3), :midpoint, last_days(3, 3))
+  expect rows(found) == ["0: -1 0 1 2 3 -"]
+  expect reasons(found) == ["1: too little baseline (2 of 3 readings)"]
+}
+
+test "only a difference can be taken from a baseline that isn't positive" {
+  level = each(0.0, -2.0)
+  readings = daily([level, 1.0])
+  expect means(line_up(readings, [1], days(0, 1), :share, last_days(1, 1))) == [1.0 - level]
+
+  divided = last_days(1, 1, each(Measure.ratio, Measure.percent_change))
+  expect reasons(line_up(readings, [1], days(0, 1), :share, divided))
+    == ["0: its baseline of {level} isn't above zero"]
+}
+
+test "an anchor whose measured value overflows is listed" {
+  found = line_up(daily([1e-300, 1e300]), [1], days(0, 1), :share, last_days(1, 1, :ratio))
+  expect reasons(found) == ["0: a value is too large to measure against its baseline"]
+}
+
+test "a baseline that's empty, passes the anchor or needs no readings is refused" {
+  (from, to, min_readings) = each((-3, -3, 1), (-1, -3, 1), (-3, 1, 1), (-3, 0, 0))
+  baseline = Baseline { from, to, min_readings, measure: :difference }
+  expect line_up([], [], days(1, 1), :share, baseline) fails :invalid_baseline
+}
