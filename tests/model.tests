@@ -1,0 +1,184 @@
+// Compares the package with a slow model that asks about one reading and one anchor at a time, and
+// checks the rules in NOTES.md directly. The numbers are small so that windows often collide.
+import lineup { Baseline, Lineup, Measure, Overlap, Reading, Reason, Shortfall, Window, line_up }
+
+type Time = Int where 0 <= it <= 24
+type Amount = Int where -2 <= it <= 9
+type Few = Int where 0 <= it <= 3
+type Reach = Int where 0 <= it <= 9
+
+data Case {
+  daily: [Amount?; 25],
+  extra: List<(Time, Amount?)>,
+  anchors: List<Time>,
+  steps_before: Few,
+  steps_after: Few,
+  step: Few,
+  overlap: Overlap,
+  baseline: (Few, Reach, Few, Measure)?,
+} where step > 0 and steps_before + steps_after > 0
+
+data Model {
+  readings: List<Reading>,
+  anchors: List<Int>,
+  window: Window,
+  overlap: Overlap,
+  baseline: Baseline?,
+}
+
+fn reading(at: Int, amount: Amount?) -> Reading { Reading { at, value: amount.map(n => F64(n)) } }
+
+fn Case.model(self) -> Model {
+  Model {
+    readings: @extra.map(((at, amount)) => reading(at, amount))
+      + List.filled_by(25, at => reading(at, @daily[at])),
+    anchors: @anchors.map(at => Int(at)),
+    window: Window { before: @steps_before * @step, after: @steps_after * @step, step: @step },
+    overlap: @overlap,
+    baseline: @baseline.map(((gap, length, needed, measure)) => {
+      Baseline { from: -gap - length - 1, to: -gap, min_readings: needed + 1, measure }
+    }),
+  }
+}
+
+fn Model.run(self) -> Lineup { line_up(@readings, @anchors, @window, @overlap, @baseline) }
+
+fn Model.reaches(self, anchor: Int, time: Int) -> Bool {
+  -@window.before <= time - @anchors[anchor] < @window.after
+}
+
+fn Model.owns(self, anchor: Int, time: Int) -> Bool {
+  if @overlap is not :midpoint { return @reaches(anchor, time) }
+  rivals = List.filled_by(@anchors.size, other => other).filter(other => @reaches(other, time))
+  rivals.min_by(other => ((time - @anchors[other]).abs(), -@anchors[other], other)) == anchor
+}
+
+fn Model.collide(self, anchor: Int, other: Int) -> Bool {
+  anchor != other and any time in -10..35 { @reaches(anchor, time) and @reaches(other, time) }
+}
+
+// A baseline can't use a time unless every earlier anchor's window is over by then.
+fn Model.is_clear(self, anchor: Int, time: Int) -> Bool {
+  @overlap is :share or every other, at in @anchors {
+    at >= @anchors[anchor] or every later in time..35 { not @owns(other, later) }
+  }
+}
+
+fn Model.values_where(self, is_wanted: fn(Int) -> Bool) -> List<F64> {
+  @readings.filter(each_one => is_wanted(each_one.at)).filter_map(each_one => each_one.value)
+}
+
+fn average(values: [F64]) -> F64? {
+  if values.is_empty() { none } else { values.sum() / F64(values.size) }
+}
+
+fn Model.values_for(self, anchor: Int) -> List<F64?> fails Reason {
+  at = @anchors[anchor]
+  if @overlap is :midpoint and @anchors.find(at) is some(first) and first != anchor {
+    fail :same_time_as(first)
+  }
+
+  for other in 0..@anchors.size {
+    if @overlap is :drop and @collide(anchor, other) { fail :overlaps(other) }
+  }
+
+  var values = List<F64?>()
+  for step in -@window.before / @window.step..@window.after / @window.step {
+    values.push(average(@values_where(time => {
+      (time - at).floor_div(@window.step) == step and @owns(anchor, time)
+    })))
+  }
+
+  if values.all(value => value is none) { fail :no_readings }
+
+  baseline = @baseline else return values
+  earlier =
+    @values_where(time => baseline.from <= time - at < baseline.to and @is_clear(anchor, time))
+  if earlier.size < baseline.min_readings {
+    fail :too_little_baseline(Shortfall { found: earlier.size, needed: baseline.min_readings })
+  }
+
+  level = earlier.sum() / F64(earlier.size)
+  if baseline.measure is not :difference and level <= 0.0 { fail :baseline_not_positive(level) }
+  values.map(value => value.map(number => match baseline.measure {
+    :difference => number - level
+    :ratio => number / level
+    :percent_change => (number / level - 1.0) * 100.0
+  }))
+}
+
+// The model rounds in a different order.
+fn is_close(actual: F64?, expected: F64?) -> Bool {
+  if actual is some(a) and expected is some(b) { (a - b).abs() < 1e-9 } else { actual == expected }
+}
+
+test "it agrees with the model" (case: Case) {
+  model = case.model()
+  found = model.run()
+  var tracks = List<List<F64?>>(), excluded = 0
+  for anchor in 0..model.anchors.size {
+    values = model.values_for(anchor) catch reason {
+      exclusion = found.excluded[excluded]
+      expect exclusion.anchor == anchor
+      if reason is :overlaps(_) {
+        // It may name any of the anchors that it overlaps.
+        expect exclusion.reason is :overlaps(other) and model.collide(anchor, other)
+      } else {
+        expect exclusion.reason == reason
+      }
+
+      excluded += 1
+      continue
+    }
+
+    track = found.used[tracks.size]
+    expect track.anchor == anchor and track.values.size == values.size
+    for k, value in values { expect is_close(track.values[k], value) }
+    tracks.push(values)
+  }
+
+  expect found.used.size == tracks.size and found.excluded.size == excluded
+  expect found.offsets.size == case.steps_before + case.steps_after
+  for k, offset in found.offsets {
+    column = tracks.filter_map(values => values[k]).sorted()
+    middle = column[max(column.size - 1, 0) / 2..min(column.size / 2 + 1, column.size)]
+    expect offset.offset == (k - case.steps_before) * case.step and offset.count == column.size
+    expect is_close(offset.summary?.mean, average(column))
+    expect is_close(offset.summary?.median, average(middle))
+    expect is_close(offset.summary?.min, column.first())
+    expect is_close(offset.summary?.max, column.last())
+  }
+}
+
+test "missing readings and the order of readings change nothing" (case: Case) {
+  model = case.model()
+  present = model.readings.filter(each_one => each_one.value is not none)
+  expect Model { ..model, readings: present.reversed() }.run() == model.run()
+}
+
+test "at the midpoint, a reading that any window reaches shows up exactly once" (
+  case: Case,
+  at: Time,
+) {
+  model = Model { ..case.model(), readings: [reading(at, 1)], overlap: :midpoint, baseline: none }
+  is_reached = model.anchors.size.any_below(anchor => model.reaches(anchor, at))
+  expect model.run().offsets.sum(offset => offset.count) == if is_reached { 1 } else { 0 }
+}
+
+test "unless windows are shared, changing a reading changes at most one anchor" (
+  case: Case,
+  at: Time,
+) {
+  model = Model { ..case.model(), overlap: each(Overlap.midpoint, Overlap.drop) }
+  before = Model { ..model, readings: model.readings + [reading(at, 8)] }.run()
+  after = Model { ..model, readings: model.readings + [reading(at, 9)] }.run()
+  expect after.used.count(track => not before.used.has(track)) <= 1
+}
+
+test "the same events give the same result at either end of time" (case: Case) {
+  model = case.model()
+  shift = each(Int.min_value(), Int.max_value() - 24)
+  readings = model.readings.map(each_one => Reading { ..each_one, at: each_one.at + shift })
+  expect Model { ..model, readings, anchors: model.anchors.map(at => at + shift) }.run()
+    == model.run()
+}
