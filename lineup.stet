@@ -66,6 +66,17 @@ pub fn line_up(
   overlap: Overlap,
   baseline: Baseline? = none,
 ) -> Lineup fails Problem {
+  claim fails
+    == (not window.is_valid()
+      or (baseline is some(asked) and not asked.is_valid())
+      or readings.any(is_not_finite))
+
+  // Every anchor is either used or excluded, exactly once.
+  claim if succeeds { lists_each_once(result.used, result.excluded, anchors.size) }
+
+  // An offset counts exactly the anchors that have a value there, and has no summary without one.
+  claim if succeeds { counts_contributors(result.offsets, result.used) }
+
   if not window.is_valid() { fail :invalid_window }
   if baseline is some(given) and not given.is_valid() { fail :invalid_baseline }
   if readings.find_where(is_not_finite) is some(index) { fail :not_finite(index) }
@@ -74,6 +85,9 @@ pub fn line_up(
   events = timeline.events_of(anchors)
   var used = List<Track>(), excluded = List<Exclusion>()
   for anchor, at in anchors {
+    invariant lists_each_once(used, excluded, anchor)
+    invariant every track in used { track.values.size == window.step_count() }
+
     event = Event { anchor, at }
     track = cut_track(samples, events, event, window, overlap, baseline) catch reason {
       excluded.push(Exclusion { anchor, reason })
@@ -98,6 +112,10 @@ fn cut_track(
   overlap: Overlap,
   baseline: Baseline?,
 ) -> Track fails Reason {
+  claim if succeeds {
+    result.anchor == event.anchor and result.values.size == window.step_count()
+  }
+
   room = collisions.room_for(event, timeline.neighbors_of(event, events), window, overlap)
   span = window.span().within(room)
   kept = series.around(samples, event.at, span)
@@ -111,9 +129,32 @@ fn cut_track(
 }
 
 fn summarize_offsets(tracks: [Track], window: Window) -> List<Offset> {
+  proved require window.is_valid()
+  proved require every track in tracks { track.values.size == window.step_count() }
+  claim counts_contributors(result, tracks)
+
   steps = window.steps()
   List.filled_by(steps.size, k => {
     values = tracks.filter_map(track => track.values[k])
     Offset { offset: steps[k].from, count: values.size, summary: statistics.summarize(values) }
   })
+}
+
+// The claims above are written in these terms.
+
+spec fn lists_each_once(used: [Track], excluded: [Exclusion], anchor_count: Int) -> Bool {
+  (every track in used { track.anchor < anchor_count })
+    and (every exclusion in excluded { exclusion.anchor < anchor_count })
+    and every anchor in 0..anchor_count {
+      used.count(track => track.anchor == anchor)
+          + excluded.count(exclusion => exclusion.anchor == anchor)
+        == 1
+    }
+}
+
+spec fn counts_contributors(offsets: [Offset], tracks: [Track]) -> Bool {
+  (every track in tracks { track.values.size == offsets.size }) and every k, offset in offsets {
+    offset.count == tracks.count(track => track.values.get(k) is some(value) and value is not none)
+      and (offset.summary is none) == (offset.count == 0)
+  }
 }

@@ -38,6 +38,11 @@ pub fn level_for(baseline: Baseline, samples: [Sample], anchor: Int, room: Span)
 
 // Measures each value against the baseline's mean. One that's missing stays missing.
 pub fn measure_all(values: [F64?], measure: Measure, mean: F64) -> List<F64?> fails Reason {
+  claim if succeeds {
+    result.size == values.size
+      and every k, value in values { (result[k] is none) == (value is none) }
+  }
+
   measured = values.map(value => value.map(number => measure_one(number, measure, mean)))
   if measured.any(value => value is some(number) and not number.is_finite()) { fail :overflow }
   measured

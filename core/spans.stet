@@ -35,15 +35,21 @@ pub fn Window.span(self) -> Span {
   Span { from: -@before, to: @after }
 }
 
+pub fn Window.step_count(self) -> Int {
+  require @is_valid()
+
+  (@before + @after) / @step
+}
+
 // Returns the window's steps, earliest first.
 pub fn Window.steps(self) -> List<Span> {
   require @is_valid()
-  claim result.size * @step == @before + @after
+  claim result.size == @step_count()
   claim every k, span in result {
     span.from == k * @step - @before and span.to == span.from + @step
   }
 
-  List.filled_by((@before + @after) / @step, k => {
+  List.filled_by(@step_count(), k => {
     from = k * @step - @before
     Span { from, to: from + @step }
   })
