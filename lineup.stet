@@ -77,6 +77,13 @@ pub fn line_up(
   // An offset counts exactly the anchors that have a value there, and has no summary without one.
   claim if succeeds { counts_contributors(result.offsets, result.used) }
 
+  // Unless windows are shared, no time belongs to two anchors, in their windows or their baselines.
+  claim if succeeds and overlap is not :share {
+    every a in result.used {
+      every b in result.used { a.anchor == b.anchor or are_apart(a, b, anchors) }
+    }
+  }
+
   if not window.is_valid() { fail :invalid_window }
   if baseline is some(given) and not given.is_valid() { fail :invalid_baseline }
   if readings.find_where(is_not_finite) is some(index) { fail :not_finite(index) }
@@ -84,12 +91,13 @@ pub fn line_up(
   samples = series.samples_of(readings)
   events = timeline.events_of(anchors)
   var used = List<Track>(), excluded = List<Exclusion>()
-  for anchor, at in anchors {
+  for anchor in 0..anchors.size {
     invariant lists_each_once(used, excluded, anchor)
     invariant every track in used { track.values.size == window.step_count() }
+    invariant overlap is :share
+      or every track in used { stays_clear(track, anchors, events, window) }
 
-    event = Event { anchor, at }
-    track = cut_track(samples, events, event, window, overlap, baseline) catch reason {
+    track = cut_track(samples, events, anchors, anchor, window, overlap, baseline) catch reason {
       excluded.push(Exclusion { anchor, reason })
       continue
     }
@@ -107,25 +115,29 @@ fn is_not_finite(reading: Reading) -> Bool {
 fn cut_track(
   samples: [Sample],
   events: [Event],
-  event: Event,
+  anchors: [Int],
+  anchor: Size,
   window: Window,
   overlap: Overlap,
   baseline: Baseline?,
 ) -> Track fails Reason {
+  proved require anchor < anchors.size and timeline.is_in_order(events)
+  claim if succeeds and overlap is not :share { stays_clear(result, anchors, events, window) }
   claim if succeeds {
-    result.anchor == event.anchor and result.values.size == window.step_count()
+    result.anchor == anchor and result.values.size == window.step_count()
   }
 
-  room = collisions.room_for(event, timeline.neighbors_of(event, events), window, overlap)
+  event = Event { anchor, at: anchors[anchor] }
+  room = collisions.room_for(event, events, window, overlap)
   span = window.span().within(room)
   kept = series.around(samples, event.at, span)
   if kept.is_empty() { fail :no_readings }
   values = window.steps().map(step => series.level(series.around(kept, event.at, step)))
 
-  wanted = baseline else return Track { anchor: event.anchor, span, baseline: none, values }
+  wanted = baseline else return Track { anchor, span, baseline: none, values }
   level = baselines.level_for(wanted, samples, event.at, room)
   measured = baselines.measure_all(values, wanted.measure, level.mean)
-  Track { anchor: event.anchor, span, baseline: level, values: measured }
+  Track { anchor, span, baseline: level, values: measured }
 }
 
 fn summarize_offsets(tracks: [Track], window: Window) -> List<Offset> {
@@ -156,5 +168,26 @@ spec fn counts_contributors(offsets: [Offset], tracks: [Track]) -> Bool {
   (every track in tracks { track.values.size == offsets.size }) and every k, offset in offsets {
     offset.count == tracks.count(track => track.values.get(k) is some(value) and value is not none)
       and (offset.summary is none) == (offset.count == 0)
+  }
+}
+
+spec fn are_apart(a: Track, b: Track, anchors: [Int]) -> Bool {
+  a.anchor < anchors.size and b.anchor < anchors.size and every time: Int {
+    not (draws_on(a, time - anchors[a.anchor]) and draws_on(b, time - anchors[b.anchor]))
+  }
+}
+
+spec fn draws_on(track: Track, offset: Int) -> Bool {
+  track.span.covers(offset) or (track.baseline is some(level) and level.span.covers(offset))
+}
+
+spec fn stays_clear(track: Track, anchors: [Int], events: [Event], window: Window) -> Bool {
+  at = anchors.get(track.anchor) else return false
+  event = Event { anchor: track.anchor, at }
+  every other in events {
+    collisions.keeps_clear(event, track.span, other, window)
+      and if track.baseline is some(level) {
+        collisions.keeps_clear(event, level.span, other, window)
+      }
   }
 }

@@ -10,10 +10,15 @@ pub type Overlap =
   | drop      // Every window that overlaps another is excluded.
 
 // Returns the offsets from which an anchor may take readings.
-pub fn room_for(event: Event, neighbors: Neighbors, window: Window, overlap: Overlap) -> Span
+pub fn room_for(event: Event, events: [Event], window: Window, overlap: Overlap) -> Span
     fails Reason {
   require window.is_valid()
+  proved require timeline.is_in_order(events)
+  claim if succeeds and overlap is not :share {
+    every other in events { keeps_clear(event, result, other, window) }
+  }
 
+  neighbors = timeline.neighbors_of(event, events)
   match overlap {
     :share => return Span { from: Int.min_value(), to: window.after }
     :midpoint => if neighbors.twin is some(twin) and twin.anchor < event.anchor {
@@ -53,7 +58,24 @@ fn overlapping(event: Event, neighbors: Neighbors, window: Window) -> Event? {
 // whatever the later window doesn't reach, or those readings would go to nobody.
 fn boundary(earlier: Int, later: Int, window: Window) -> i128 {
   require earlier < later
+  claim result == border(earlier, later, window)
 
   midpoint = earlier + (i128(later) - earlier + 1) / 2
   min(i128(earlier) + window.after, max(midpoint, i128(later) - window.before))
+}
+
+// Whether a span around the event stays on its own side of the border with another event. Of two
+// events at the same time, only the first can have a span.
+pub spec fn keeps_clear(event: Event, span: Span, other: Event, window: Window) -> Bool {
+  if other.at < event.at {
+    event.at + span.from >= border(other.at, event.at, window)
+  } else if other.at > event.at {
+    event.at + span.to <= border(event.at, other.at, window)
+  } else {
+    event.anchor <= other.anchor
+  }
+}
+
+spec fn border(earlier: Int, later: Int, window: Window) -> Int {
+  min(earlier + window.after, max(earlier + (later - earlier + 1) / 2, later - window.before))
 }

@@ -11,13 +11,17 @@ pub data Neighbors {
 
 // Returns the anchors, earliest first. Those at the same time keep their order.
 pub fn events_of(anchors: [Int]) -> List<Event> {
+  claim is_in_order(result) and lists_all(result, anchors)
+
   var events = List.filled_by(anchors.size, anchor => Event { anchor, at: anchors[anchor] })
   events.sort_by_int(event => event.at)
   events
 }
 
-// The events have to be in order.
 pub fn neighbors_of(event: Event, events: [Event]) -> Neighbors {
+  proved require is_in_order(events)
+  claim are_closest(result, event, events)
+
   start = events.partition_point(other => other.at < event.at)
   end = events.partition_point(other => other.at <= event.at)
   Neighbors {
@@ -25,4 +29,34 @@ pub fn neighbors_of(event: Event, events: [Event]) -> Neighbors {
     twin: events[start..end].first_where(other => other.anchor != event.anchor),
     later: events[end..].first(),
   }
+}
+
+pub spec fn is_in_order(events: [Event]) -> Bool {
+  every j in 0..events.size {
+    every i in 0..j {
+      events[i].at < events[j].at
+        or (events[i].at == events[j].at and events[i].anchor <= events[j].anchor)
+    }
+  }
+}
+
+pub spec fn lists_all(events: [Event], anchors: [Int]) -> Bool {
+  every anchor, at in anchors {
+    any event in events { event.anchor == anchor and event.at == at }
+  }
+}
+
+pub spec fn are_closest(neighbors: Neighbors, event: Event, events: [Event]) -> Bool {
+  (if neighbors.earlier is some(earlier) { earlier.at < event.at })
+    and (if neighbors.later is some(later) { later.at > event.at })
+    and every other in events {
+      if other.at < event.at {
+        neighbors.earlier is some(earlier) and other.at <= earlier.at
+      } else if other.at > event.at {
+        neighbors.later is some(later) and later.at <= other.at
+      } else {
+        other.anchor == event.anchor
+          or (neighbors.twin is some(twin) and twin.anchor <= other.anchor)
+      }
+    }
 }
