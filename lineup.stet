@@ -77,6 +77,15 @@ pub fn line_up(
   // An offset counts exactly the anchors that have a value there, and has no summary without one.
   claim if succeeds { counts_contributors(result.offsets, result.used) }
 
+  // The offsets are the window's steps.
+  claim if succeeds { are_steps(result.offsets, window) }
+
+  // An anchor has a value at a step exactly when a reading with a value is in its part of that
+  // step.
+  claim if succeeds {
+    every track in result.used { shows_readings(track, readings, anchors, window) }
+  }
+
   // Unless windows are shared, no time belongs to two anchors, in their windows or their baselines.
   claim if succeeds and overlap is not :share {
     every a in result.used {
@@ -94,6 +103,7 @@ pub fn line_up(
   for anchor in 0..anchors.size {
     invariant lists_each_once(used, excluded, anchor)
     invariant every track in used { track.values.size == window.step_count() }
+    invariant every track in used { shows_samples(track, samples, anchors, window) }
     invariant overlap is :share
       or every track in used { stays_clear(track, anchors, events, window) }
 
@@ -121,7 +131,10 @@ fn cut_track(
   overlap: Overlap,
   baseline: Baseline?,
 ) -> Track fails Reason {
-  proved require anchor < anchors.size and timeline.is_in_order(events)
+  proved require anchor < anchors.size
+    and timeline.is_in_order(events)
+    and series.is_in_order(samples)
+  claim if succeeds { shows_samples(result, samples, anchors, window) }
   claim if succeeds and overlap is not :share { stays_clear(result, anchors, events, window) }
   claim if succeeds {
     result.anchor == anchor and result.values.size == window.step_count()
@@ -143,7 +156,7 @@ fn cut_track(
 fn summarize_offsets(tracks: [Track], window: Window) -> List<Offset> {
   proved require window.is_valid()
   proved require every track in tracks { track.values.size == window.step_count() }
-  claim counts_contributors(result, tracks)
+  claim are_steps(result, window) and counts_contributors(result, tracks)
 
   steps = window.steps()
   List.filled_by(steps.size, k => {
@@ -189,5 +202,32 @@ spec fn stays_clear(track: Track, anchors: [Int], events: [Event], window: Windo
       and if track.baseline is some(level) {
         collisions.keeps_clear(event, level.span, other, window)
       }
+  }
+}
+
+spec fn are_steps(offsets: [Offset], window: Window) -> Bool {
+  window.is_valid()
+    and offsets.size == window.step_count()
+    and every k, offset in offsets { offset.offset == k * window.step - window.before }
+}
+
+spec fn is_in_step(track: Track, k: Int, offset: Int, window: Window) -> Bool {
+  from = k * window.step - window.before
+  track.span.covers(offset) and from <= offset < from + window.step
+}
+
+spec fn shows_readings(track: Track, readings: [Reading], anchors: [Int], window: Window) -> Bool {
+  at = anchors.get(track.anchor) else return false
+  every k, value in track.values {
+    (value is not none) == any reading in readings {
+      reading.value is not none and is_in_step(track, k, reading.at - at, window)
+    }
+  }
+}
+
+spec fn shows_samples(track: Track, samples: [Sample], anchors: [Int], window: Window) -> Bool {
+  at = anchors.get(track.anchor) else return false
+  every k, value in track.values {
+    (value is not none) == any sample in samples { is_in_step(track, k, sample.at - at, window) }
   }
 }

@@ -22,6 +22,7 @@ pub fn Baseline.is_valid(self) -> Bool { @from < @to <= 0 and @min_readings >= 1
 pub fn level_for(baseline: Baseline, samples: [Sample], anchor: Int, room: Span) -> Level
     fails Reason {
   require baseline.is_valid()
+  proved require series.is_in_order(samples)
   claim if succeeds { room.from <= result.span.from and result.span.to <= room.to }
 
   span = Span { from: baseline.from, to: baseline.to }.within(room)

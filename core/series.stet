@@ -10,13 +10,19 @@ pub data Sample { at: Int, value: F64 }
 
 // Returns the readings that aren't missing, earliest first.
 pub fn samples_of(readings: [Reading]) -> List<Sample> {
+  claim is_in_order(result) and stands_for(result, readings)
+
   var samples = readings.filter_map(reading => Sample { at: reading.at, value: try reading.value })
   samples.sort_by_int(sample => sample.at)
   samples
 }
 
-// Returns the samples whose offset from the anchor is in the span. They have to be in order.
+// Returns the samples whose offset from the anchor is in the span.
 pub fn around(samples: [Sample], anchor: Int, span: Span) -> [Sample] {
+  proved require is_in_order(samples)
+  claim is_in_order(result)
+  claim identical(result, samples.filter(sample => span.covers(sample.at - anchor)))
+
   // The span may reach past the first or the last Int.
   start = samples.partition_point(sample => sample.at < i128(anchor) + span.from)
   end = samples.partition_point(sample => sample.at < i128(anchor) + span.to)
@@ -25,3 +31,19 @@ pub fn around(samples: [Sample], anchor: Int, span: Span) -> [Sample] {
 
 // Returns the mean of the samples' values, or none if there are no samples.
 pub fn level(samples: [Sample]) -> F64? { statistics.mean(samples.map(sample => sample.value)) }
+
+pub spec fn is_in_order(samples: [Sample]) -> Bool {
+  every j in 0..samples.size {
+    every i in 0..j { samples[i].at <= samples[j].at }
+  }
+}
+
+// Whether there are samples at just those times that have a reading with a value.
+pub spec fn stands_for(samples: [Sample], readings: [Reading]) -> Bool {
+  (every sample in samples {
+    any reading in readings { reading.value is not none and reading.at == sample.at }
+  })
+    and every reading in readings {
+      reading.value is none or any sample in samples { sample.at == reading.at }
+    }
+}
