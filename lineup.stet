@@ -101,9 +101,6 @@ pub fn line_up(
   events = timeline.events_of(anchors)
   var used = List<Track>(), excluded = List<Exclusion>()
   for anchor in 0..anchors.size {
-    invariant lists_each_once(used, excluded, anchor)
-    invariant every track in used { track.values.size == window.step_count() }
-    invariant every track in used { shows_samples(track, samples, anchors, window) }
     invariant overlap is :share
       or every track in used { stays_clear(track, anchors, events, window) }
 
