@@ -18,3 +18,13 @@
 5. An offset's count is the number of anchors behind its summary, and each of them weighs the same.
 6. A window is measured only against its own baseline, which ends no later than its anchor.
 7. No result is infinite or NaN.
+
+## Other rules
+- Overlaps are decided by the anchors' times alone. An anchor that's excluded for want of readings or
+  baseline still cuts or drops its neighbors, since its event still happened.
+- Windows that only touch don't overlap, and a baseline that overlaps something drops no window.
+- A midpoint may fall inside a step. Each anchor then has the mean of the readings on its side.
+- Readings at the same time all count, toward a step's mean and toward `min_readings`.
+- Anchors at the same time are all used under `:share`, and all excluded under `:drop`.
+- If several reasons apply to an anchor, it gets the first in README.md's table.
+- Quartiles and the median interpolate linearly between neighboring values.

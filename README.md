@@ -1,4 +1,96 @@
 # lineup
+Shows what typically happens around an event, such as a shop's sales in the week before and after a
+price change. It cuts a window of readings around each anchor event, can measure each window against
+its own earlier baseline, lines them all up at zero and summarizes each offset.
 
-Cuts a window of readings around each anchor event, lines the windows up at zero and summarizes each
-offset.
+Add it to a Stet program with `stet add DIR shop/lineup`, where DIR is this folder.
+
+```stet
+import shop/lineup { Baseline, Reading, Window }
+
+fn main() {
+  sales: List<F64?> = [10.0, 10.0, 15.0, 12.0, 20.0, 20.0, 26.0, none]
+  readings = List.filled_by(sales.size, day => Reading { at: day, value: sales[day] })
+  price_changes = [0, 2, 6]
+
+  found = lineup.line_up(
+    readings,
+    price_changes,
+    Window { before: 2, after: 2, step: 1 },
+    :share,
+    Baseline { from: -2, to: 0, min_readings: 2, measure: :percent_change },
+  )
+
+  for day in found.offsets {
+    summary = day.summary else continue
+    Console.print("day {day.offset}: {summary.median}% from {day.count}")
+  }
+
+  for left_out in found.excluded { Console.print("anchor {left_out.anchor}: {left_out.reason}") }
+}
+```
+```text
+day -2: 0% from 2
+day -1: 0% from 2
+day 0: 40% from 2
+day 1: 20% from 1
+anchor 0: too little baseline (0 of 2 readings)
+```
+demo/main.stet is a longer program, with calendar dates and the midpoint rule.
+
+## What you pass
+**Readings and anchors** may come in any order. Times are Ints in one unit of your choice, such as
+`date.day_number()` or `moment.seconds()`. A missing reading has the value `none`, or is left out.
+
+**The window** starts `before` its anchor and ends just short of `after` it, and both are multiples of
+`step`. So `before: 7, after: 7, step: 1` has the offsets -7 to 6. If a step holds several readings,
+their mean is the anchor's value there. For daily totals, add up each day's sales first.
+
+**The rule for windows that overlap** is one of these:
+
+| Rule | What it does |
+|-|-|
+| `:share` | Keeps each window whole, so a reading may count for several anchors. |
+| `:midpoint` | Gives a reading that several windows cover to the nearest of their anchors, or to the later one in a tie. |
+| `:drop` | Excludes every window that overlaps another. |
+
+**The baseline** is optional. It's the mean of the readings at offsets from `from` up to just short of
+`to`, which is 0 at most. It may lie inside the window or before it. Each value then becomes its
+`:difference`, `:ratio` or `:percent_change` from that mean. Unless windows are shared, a baseline
+reaches back no further than the end of the previous anchor's window.
+
+The call fails if the window or the baseline is invalid, or if a value is infinite or NaN.
+
+## What you get
+- `offsets` has each step's `offset`, the `count` of anchors with a value there, and a `summary` of
+  those values: the mean, median, quartiles, minimum and maximum. With no values, it's `none`.
+- `used` has each anchor's own `values`, the `span` of its window that it kept, and its `baseline`.
+- `excluded` has each other anchor and its `reason`. Anchors are named by their positions in your list.
+
+| Reason | When |
+|-|-|
+| `:same_time_as(other)` | Under `:midpoint`, an anchor earlier in the list has the same time. |
+| `:overlaps(other)` | Under `:drop`, its window overlaps another's. |
+| `:no_readings` | The part of the window that it kept has no values. |
+| `:too_little_baseline(shortfall)` | Its baseline has fewer than `min_readings` values. |
+| `:baseline_not_positive(mean)` | A ratio or a percent change would divide by zero or less. |
+| `:overflow` | Measuring a value overflowed an F64. |
+
+The result takes memory for every step of every used anchor, so choose a step that suits your unit.
+Five million readings and 100,000 anchors with 60 steps each take about a second and 250 MB.
+
+## What's proved
+For every call that returns:
+- Every anchor is either used or listed with a reason, exactly once.
+- Under `:midpoint` and `:drop`, no time is in the spans of two used anchors, counting both their
+  windows and their baselines. Looking up a span finds exactly the readings in it.
+- A used anchor has a value at a step exactly when a reading that isn't missing lies in its part of
+  that step. So a gap never turns into a zero.
+- An offset's count is the number of used anchors with a value there, and it has a summary exactly
+  when that count isn't zero.
+
+## What's only tested
+The numbers themselves are tested: means, baselines, measures and summaries, that missing readings
+don't affect them, and that they stay finite. So are which anchors get excluded and why, where a cut
+falls, and that a cut loses no reading. The tests use examples, and compare generated cases with a
+slow model. That a call never panics isn't proved.
