@@ -71,6 +71,15 @@ pub fn line_up(
       or (baseline is some(asked) and not asked.is_valid())
       or readings.any(is_not_finite))
 
+  // A refusal names what's wrong, and of the readings that aren't finite, it names the first.
+  claim if fails :invalid_window { not window.is_valid() }
+  claim if fails :invalid_baseline { baseline is some(asked) and not asked.is_valid() }
+  claim if fails :not_finite(index) {
+    index < readings.size
+      and is_not_finite(readings[index])
+      and every earlier in 0..index { not is_not_finite(readings[earlier]) }
+  }
+
   // Every anchor is either used or excluded, exactly once.
   claim if succeeds { lists_each_once(result.used, result.excluded, anchors.size) }
 
@@ -116,6 +125,9 @@ pub fn line_up(
 }
 
 fn is_not_finite(reading: Reading) -> Bool {
+  claim result
+    == (reading.value is some(value) and (value.is_nan() or value.abs() == F64.infinity()))
+
   reading.value is some(value) and not value.is_finite()
 }
 

@@ -16,7 +16,12 @@ pub type Measure =
 // and their mean.
 pub data Level { span: Span, count: Size, mean: F64 }
 
-pub fn Baseline.is_valid(self) -> Bool { @from < @to <= 0 and @min_readings >= 1 }
+pub fn Baseline.is_valid(self) -> Bool {
+  // The claims on `line_up` use this, so it mustn't quietly start to refuse a fair baseline.
+  claim result == (@to - @from >= 1 and @to <= 0 and @min_readings > 0)
+
+  @from < @to <= 0 and @min_readings >= 1
+}
 
 // Works out an anchor's baseline from the samples in its room.
 pub fn level_for(baseline: Baseline, samples: [Sample], anchor: Int, room: Span) -> Level

@@ -20,6 +20,12 @@ pub spec fn Span.covers(self, offset: Int) -> Bool { @from <= offset < @to }
 pub data Window { before: Int, after: Int, step: Int }
 
 pub fn Window.is_valid(self) -> Bool {
+  // The claims on `line_up` use this, so it mustn't quietly start to refuse a fair window.
+  claim result
+    == (@step >= 1
+      and 1 <= @before + @after <= Int.max_value()
+      and every side in [@before, @after] { side >= 0 and side % @step == 0 })
+
   @step > 0
     and @before >= 0
     and @after >= 0

@@ -49,3 +49,9 @@ test "a bad window or a value that isn't finite is refused" {
   bad = each(F64.nan(), F64.infinity(), -F64.infinity())
   expect line_up(daily([1.0, none, bad]), [0], days(0, 1), :share) fails :not_finite(2)
 }
+
+test "a refusal names the first reading in the list that isn't finite" {
+  readings = daily([1.0, F64.nan(), none, F64.infinity(), 2.0, 3.0])
+  expect line_up(readings, [0], days(0, 1), :share) fails :not_finite(1)
+  expect line_up(readings.reversed(), [0], days(0, 1), :share) fails :not_finite(2)
+}
