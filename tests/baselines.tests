@@ -1,4 +1,4 @@
-import lineup { Baseline, Level, Measure, Overlap, Shortfall, Span, line_up }
+import lineup { Baseline, Level, Measure, Overlap, Reading, Shortfall, Span, line_up }
 import ./helpers { daily, days, means, numbered, reasons, rows }
 
 fn last_days(count: Int, min_readings: Int, measure: Measure = :difference) -> Baseline {
@@ -22,6 +22,31 @@ test "a baseline may end before the window starts" {
   found = line_up(numbered(20), [10], days(1, 1), :share, baseline)
   expect found.used[0].baseline == Level { span: Span { from: -8, to: -5 }, count: 3, mean: 3.0 }
   expect means(found) == [6.0, 7.0]
+}
+
+test "a baseline reaches as far back as it's asked to, and reports every reading there" {
+  found = line_up(numbered(5000), [4000], days(0, 1), each(Overlap.all), last_days(3001, 2))
+  expect found.used[0].baseline
+    == Level { span: Span { from: -3001, to: 0 }, count: 3001, mean: 2499.0 }
+  expect means(found) == [1501.0]
+}
+
+test "a long baseline passes a distant window only if windows are shared" {
+  overlap = each(Overlap.all)
+  found = line_up(numbered(5000), [1000, 4000], days(1, 1), overlap, last_days(4000, 2))
+  expect found.used[1].baseline
+    == if overlap is :share {
+      Level { span: Span { from: -4000, to: 0 }, count: 4000, mean: 1999.5 }
+    } else {
+      Level { span: Span { from: -2999, to: 0 }, count: 2999, mean: 2500.0 }
+    }
+}
+
+test "a baseline may start at the furthest offset that an Int can hold" {
+  first = Int.min_value()
+  readings = [Reading { at: first, value: 2.0 }, Reading { at: 0, value: 5.0 }]
+  baseline = Baseline { from: first, to: 0, min_readings: 1, measure: :difference }
+  expect rows(line_up(readings, [0], days(0, 1), each(Overlap.all), baseline)) == ["0: 3"]
 }
 
 test "a missing reading neither lowers a baseline nor counts toward it" {

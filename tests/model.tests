@@ -1,6 +1,8 @@
 // Compares the package with a slow model that asks about one reading and one anchor at a time, and
 // checks the rules in NOTES.md directly. The numbers are small so that windows often collide.
-import lineup { Baseline, Lineup, Measure, Overlap, Reading, Reason, Shortfall, Window, line_up }
+import lineup {
+  Baseline, Lineup, Measure, Offset, Overlap, Reading, Reason, Shortfall, Window, line_up,
+}
 
 type Time = Int where 0 <= it <= 24
 type Amount = Int where -2 <= it <= 9
@@ -68,8 +70,21 @@ fn Model.values_where(self, is_wanted: fn(Int) -> Bool) -> List<F64> {
   @readings.filter(each_one => is_wanted(each_one.at)).filter_map(each_one => each_one.value)
 }
 
+fn Model.is_in_baseline(self, anchor: Int, time: Int) -> Bool {
+  @baseline is some(baseline)
+    and baseline.from <= time - @anchors[anchor] < baseline.to
+    and @is_clear(anchor, time)
+}
+
 fn average(values: [F64]) -> F64? {
   if values.is_empty() { none } else { values.sum() / F64(values.size) }
+}
+
+// With each gap between the sorted values cut in four, a quartile falls on one of the cuts.
+fn quartile(column: [F64], quarters: Int) -> F64? {
+  if column.is_empty() { return none }
+  cut = (column.size - 1) * quarters
+  average(List.filled_by(4, k => column[(cut + k) / 4]))
 }
 
 fn Model.values_for(self, anchor: Int) -> List<F64?> fails Reason {
@@ -92,8 +107,7 @@ fn Model.values_for(self, anchor: Int) -> List<F64?> fails Reason {
   if values.all(value => value is none) { fail :no_readings }
 
   baseline = @baseline else return values
-  earlier =
-    @values_where(time => baseline.from <= time - at < baseline.to and @is_clear(anchor, time))
+  earlier = @values_where(time => @is_in_baseline(anchor, time))
   if earlier.size < baseline.min_readings {
     fail :too_little_baseline(Shortfall { found: earlier.size, needed: baseline.min_readings })
   }
@@ -147,7 +161,48 @@ test "it agrees with the model" (case: Case) {
     expect is_close(offset.summary?.median, average(middle))
     expect is_close(offset.summary?.min, column.first())
     expect is_close(offset.summary?.max, column.last())
+    expect is_close(offset.summary?.lower_quartile, quartile(column, 1))
+    expect is_close(offset.summary?.upper_quartile, quartile(column, 3))
   }
+}
+
+test "a track reports the spans and the baseline that the model gives it" (case: Case) {
+  model = case.model()
+  for track in model.run().used {
+    at = model.anchors[track.anchor]
+    for offset in -15..15 {
+      expect (track.span.from <= offset < track.span.to) == model.owns(track.anchor, at + offset)
+      expect (track.baseline is some(level) and level.span.from <= offset < level.span.to)
+        == model.is_in_baseline(track.anchor, at + offset)
+    }
+
+    earlier = model.values_where(time => model.is_in_baseline(track.anchor, time))
+    expect (track.baseline?.count else 0) == earlier.size
+    expect is_close(track.baseline?.mean, average(earlier))
+  }
+}
+
+// This takes the model's small cases to windows and baselines of any length.
+test "a finer unit of time changes no value, count or reason" (case: Case) {
+  model = case.model()
+  scale = each(1001, 1 << 58)
+  Window { before, after, step } = model.window
+  finer = Model {
+    readings: model.readings.map(each_one => Reading { ..each_one, at: each_one.at * scale }),
+    anchors: model.anchors.map(at => at * scale),
+    window: Window { before: before * scale, after: after * scale, step: step * scale },
+    overlap: model.overlap,
+    baseline: model.baseline.map(baseline => {
+      Baseline { ..baseline, from: baseline.from * scale, to: baseline.to * scale }
+    }),
+  }.run()
+
+  found = model.run()
+  expect finer.excluded == found.excluded
+  expect finer.used.map(track => (track.values, track.baseline?.count))
+    == found.used.map(track => (track.values, track.baseline?.count))
+  expect finer.offsets
+    == found.offsets.map(offset => Offset { ..offset, offset: offset.offset * scale })
 }
 
 test "missing readings and the order of readings change nothing" (case: Case) {
