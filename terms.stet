@@ -1,0 +1,68 @@
+// The terms in which the claims in lineup.stet are written. None of this is built.
+
+part of lineup
+
+spec fn lists_each_once(used: [Track], excluded: [Exclusion], anchor_count: Int) -> Bool {
+  (every track in used { track.anchor < anchor_count })
+    and (every exclusion in excluded { exclusion.anchor < anchor_count })
+    and every anchor in 0..anchor_count {
+      used.count(track => track.anchor == anchor)
+          + excluded.count(exclusion => exclusion.anchor == anchor)
+        == 1
+    }
+}
+
+spec fn counts_contributors(offsets: [Offset], tracks: [Track]) -> Bool {
+  (every track in tracks { track.values.size == offsets.size }) and every k, offset in offsets {
+    offset.count == tracks.count(track => track.values.get(k) is some(value) and value is not none)
+      and (offset.summary is none) == (offset.count == 0)
+  }
+}
+
+spec fn are_apart(a: Track, b: Track, anchors: [Int]) -> Bool {
+  a.anchor < anchors.size and b.anchor < anchors.size and every time: Int {
+    not (draws_on(a, time - anchors[a.anchor]) and draws_on(b, time - anchors[b.anchor]))
+  }
+}
+
+spec fn draws_on(track: Track, offset: Int) -> Bool {
+  track.span.covers(offset) or (track.baseline is some(level) and level.span.covers(offset))
+}
+
+spec fn stays_clear(track: Track, anchors: [Int], events: [Event], window: Window) -> Bool {
+  at = anchors.get(track.anchor) else return false
+  event = Event { anchor: track.anchor, at }
+  every other in events {
+    collisions.keeps_clear(event, track.span, other, window)
+      and if track.baseline is some(level) {
+        collisions.keeps_clear(event, level.span, other, window)
+      }
+  }
+}
+
+spec fn are_steps(offsets: [Offset], window: Window) -> Bool {
+  window.is_valid()
+    and offsets.size == window.step_count()
+    and every k, offset in offsets { offset.offset == k * window.step - window.before }
+}
+
+spec fn is_in_step(track: Track, k: Int, offset: Int, window: Window) -> Bool {
+  from = k * window.step - window.before
+  track.span.covers(offset) and from <= offset < from + window.step
+}
+
+spec fn shows_readings(track: Track, readings: [Reading], anchors: [Int], window: Window) -> Bool {
+  at = anchors.get(track.anchor) else return false
+  every k, value in track.values {
+    (value is not none) == any reading in readings {
+      reading.value is not none and is_in_step(track, k, reading.at - at, window)
+    }
+  }
+}
+
+spec fn shows_samples(track: Track, samples: [Sample], anchors: [Int], window: Window) -> Bool {
+  at = anchors.get(track.anchor) else return false
+  every k, value in track.values {
+    (value is not none) == any sample in samples { is_in_step(track, k, sample.at - at, window) }
+  }
+}
