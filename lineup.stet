@@ -97,6 +97,12 @@ pub fn line_up(
     every track in result.used { shows_readings(track, readings, anchors, window) }
   }
 
+  // A window is whole, except that the midpoint rule takes out just the times that a nearer
+  // anchor's window reaches.
+  claim if succeeds {
+    every track in result.used { has_right_span(track, anchors, window, overlap) }
+  }
+
   // Unless windows are shared, no time belongs to two anchors, in their windows or their baselines.
   claim if succeeds and overlap is not :share {
     every a in result.used {
@@ -144,7 +150,9 @@ fn cut_track(
 ) -> Track fails Reason {
   proved require anchor < anchors.size
     and timeline.is_in_order(events)
+    and timeline.lists_all(events, anchors)
     and series.is_in_order(samples)
+  claim if succeeds { has_right_span(result, anchors, window, overlap) }
   claim if succeeds { shows_samples(result, samples, anchors, window) }
   claim if succeeds and overlap is not :share { stays_clear(result, anchors, events, window) }
   claim if succeeds {

@@ -66,3 +66,17 @@ spec fn shows_samples(track: Track, samples: [Sample], anchors: [Int], window: W
     (value is not none) == any sample in samples { is_in_step(track, k, sample.at - at, window) }
   }
 }
+
+// Whether an offset is in the part of its window that the anchor at `at` keeps.
+spec fn keeps(at: Int, offset: Int, anchors: [Int], window: Window, overlap: Overlap) -> Bool {
+  window.reaches(offset)
+    and (overlap is not :midpoint
+      or every rival in anchors { not collisions.wins(rival, at, at + offset, window) })
+}
+
+spec fn has_right_span(track: Track, anchors: [Int], window: Window, overlap: Overlap) -> Bool {
+  at = anchors.get(track.anchor) else return false
+  every offset: Int {
+    track.span.covers(offset) == keeps(at, offset, anchors, window, overlap)
+  }
+}

@@ -18,6 +18,14 @@ pub fn room_for(event: Event, events: [Event], window: Window, overlap: Overlap)
     every other in events { keeps_clear(event, result, other, window) }
   }
 
+  claim if succeeds {
+    every offset in -window.before..window.after {
+      result.covers(offset)
+        == (overlap is not :midpoint
+          or every other in events { not wins(other.at, event.at, event.at + offset, window) })
+    }
+  }
+
   neighbors = timeline.neighbors_of(event, events)
   match overlap {
     :share => return Span { from: Int.min_value(), to: window.after }
@@ -63,6 +71,16 @@ fn boundary(earlier: Int, later: Int, window: Window) -> i128 {
   midpoint = earlier + (i128(later) - earlier + 1) / 2
   min(i128(earlier) + window.after, max(midpoint, i128(later) - window.before))
 }
+
+// Whether the anchor at `rival` takes a time from the one at `at`, under the midpoint rule. It does
+// if its window reaches that time and it's nearer, or as near and later.
+pub spec fn wins(rival: Int, at: Int, time: Int, window: Window) -> Bool {
+  window.reaches(time - rival)
+    and (distance(rival, time) < distance(at, time)
+      or (distance(rival, time) == distance(at, time) and rival > at))
+}
+
+pub spec fn distance(a: Int, b: Int) -> Int { max(a - b, b - a) }
 
 // Whether a span around the event stays on its own side of the border with another event. Of two
 // events at the same time, only the first can have a span.

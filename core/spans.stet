@@ -35,6 +35,8 @@ pub fn Window.is_valid(self) -> Bool {
     and length > 0
 }
 
+pub spec fn Window.reaches(self, offset: Int) -> Bool { -@before <= offset < @after }
+
 pub fn Window.span(self) -> Span {
   require @is_valid()
 

@@ -21,6 +21,8 @@ pub fn events_of(anchors: [Int]) -> List<Event> {
 pub fn neighbors_of(event: Event, events: [Event]) -> Neighbors {
   proved require is_in_order(events)
   claim are_closest(result, event, events)
+  claim if result.earlier is some(earlier) { events.has(earlier) }
+  claim if result.later is some(later) { events.has(later) }
 
   start = events.partition_point(other => other.at < event.at)
   end = events.partition_point(other => other.at <= event.at)
@@ -41,9 +43,10 @@ pub spec fn is_in_order(events: [Event]) -> Bool {
 }
 
 pub spec fn lists_all(events: [Event], anchors: [Int]) -> Bool {
-  every anchor, at in anchors {
-    any event in events { event.anchor == anchor and event.at == at }
-  }
+  (every event in events { anchors.get(event.anchor) == event.at })
+    and every anchor, at in anchors {
+      any event in events { event.anchor == anchor and event.at == at }
+    }
 }
 
 pub spec fn are_closest(neighbors: Neighbors, event: Event, events: [Event]) -> Bool {
