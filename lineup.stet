@@ -103,6 +103,14 @@ pub fn line_up(
     every track in result.used { has_right_span(track, anchors, window, overlap) }
   }
 
+  // A baseline has all the offsets that were asked for, except any that an earlier window rules
+  // out. Its count and its mean are those of the readings there that aren't missing.
+  claim if succeeds {
+    every track in result.used {
+      has_right_baseline(track, series.samples_of(readings), anchors, window, overlap, baseline)
+    }
+  }
+
   // Unless windows are shared, no time belongs to two anchors, in their windows or their baselines.
   claim if succeeds and overlap is not :share {
     every a in result.used {
@@ -153,6 +161,10 @@ fn cut_track(
     and timeline.lists_all(events, anchors)
     and series.is_in_order(samples)
   claim if succeeds { has_right_span(result, anchors, window, overlap) }
+  claim if succeeds {
+    has_right_baseline(result, samples, anchors, window, overlap, baseline)
+  }
+
   claim if succeeds { shows_samples(result, samples, anchors, window) }
   claim if succeeds and overlap is not :share { stays_clear(result, anchors, events, window) }
   claim if succeeds {

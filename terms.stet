@@ -80,3 +80,37 @@ spec fn has_right_span(track: Track, anchors: [Int], window: Window, overlap: Ov
     track.span.covers(offset) == keeps(at, offset, anchors, window, overlap)
   }
 }
+
+// Whether the anchor at `at` may use an offset for its baseline. Unless windows are shared, it has
+// to be one that the anchor keeps, or come after the end of every earlier anchor's window.
+spec fn may_look_back(
+  at: Int,
+  offset: Int,
+  anchors: [Int],
+  window: Window,
+  overlap: Overlap,
+) -> Bool {
+  overlap is :share
+    or keeps(at, offset, anchors, window, overlap)
+    or every other in anchors { other >= at or at + offset >= other + window.after }
+}
+
+spec fn has_right_baseline(
+  track: Track,
+  samples: [Sample],
+  anchors: [Int],
+  window: Window,
+  overlap: Overlap,
+  baseline: Baseline?,
+) -> Bool {
+  at = anchors.get(track.anchor) else return false
+  asked = baseline else return track.baseline is none
+  level = track.baseline else return false
+  values = samples.filter(sample => level.span.covers(sample.at - at)).map(sample => sample.value)
+  level.count == values.size
+    and identical(statistics.mean(values), level.mean)
+    and every offset: Int {
+      level.span.covers(offset)
+        == (asked.from <= offset < asked.to and may_look_back(at, offset, anchors, window, overlap))
+    }
+}

@@ -26,6 +26,15 @@ pub fn room_for(event: Event, events: [Event], window: Window, overlap: Overlap)
     }
   }
 
+  claim if succeeds {
+    every offset in Int.min_value()..-window.before {
+      result.covers(offset)
+        == (overlap is :share or every other in events {
+          other.at >= event.at or event.at + offset >= other.at + window.after
+        })
+    }
+  }
+
   neighbors = timeline.neighbors_of(event, events)
   match overlap {
     :share => return Span { from: Int.min_value(), to: window.after }

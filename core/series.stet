@@ -12,6 +12,13 @@ pub data Sample { at: Int, value: F64 }
 pub fn samples_of(readings: [Reading]) -> List<Sample> {
   claim is_in_order(result) and stands_for(result, readings)
 
+  // The claims on `line_up` use this, so it has to lose, repeat and invent nothing.
+  claim every sample: Sample {
+    result.count_of(sample) == readings.count(reading => {
+      reading.at == sample.at and reading.value is some(value) and identical(value, sample.value)
+    })
+  }
+
   var samples = readings.filter_map(reading => Sample { at: reading.at, value: try reading.value })
   samples.sort_by_int(sample => sample.at)
   samples
