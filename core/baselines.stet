@@ -59,6 +59,11 @@ fn measure_one(value: F64, measure: Measure, mean: F64) -> F64 {
   match measure {
     :difference => value - mean
     :ratio => value / mean
-    :percent_change => 100.0 * (value - mean) / mean
+    :percent_change => {
+      change = 100.0 * (value - mean) / mean
+
+      // That keeps a small change accurate, but can overflow on the way to an answer that fits.
+      if change.is_finite() { change } else { 100.0 * (value / mean - 1.0) }
+    }
   }
 }

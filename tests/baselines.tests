@@ -1,4 +1,6 @@
-import lineup { Baseline, Level, Measure, Overlap, Reading, Shortfall, Span, line_up }
+import lineup {
+  Baseline, Level, Measure, Overlap, Reading, Shortfall, Span, Summary, Window, line_up,
+}
 import ./helpers { daily, days, means, numbered, reasons, rows }
 
 fn last_days(count: Int, min_readings: Int, measure: Measure = :difference) -> Baseline {
@@ -80,8 +82,37 @@ test "only a difference can be taken from a baseline that isn't positive" {
 }
 
 test "an anchor whose measured value overflows is listed" {
-  found = line_up(daily([1e-300, 1e300]), [1], days(0, 1), :share, last_days(1, 1, :ratio))
+  (level, value, measure) = each(
+    (1e-300, 1e300, Measure.ratio),
+    (1.0, 1e307, Measure.percent_change),
+    (1e308, -1e308, Measure.difference),
+  )
+
+  found = line_up(daily([level, value]), [1], days(0, 1), :share, last_days(1, 1, measure))
   expect reasons(found) == ["0: a value is too large to measure against its baseline"]
+}
+
+test "a percent change that fits an F64 isn't an overflow, however large the readings" {
+  (level, value, change) = each((1e307, 4e307, 300.0), (1e308, -1e308, -200.0))
+  found = line_up(daily([level, value]), [1], days(0, 1), :share, last_days(1, 1, :percent_change))
+  expect reasons(found).is_empty() and means(found) == [change]
+}
+
+test "no result is infinite or NaN, however large or small the readings" {
+  ends = [F64.min_value(), -1e308, 0.0, 5e-324, 1e308, F64.max_value()]
+  (a, b, c) = (each(ends), each(ends), each(ends))
+  baseline = last_days(2, 1, each(Measure.all))
+  window = Window { before: 2, after: 2, step: 2 }
+  found = line_up(daily([a, b, c, a, b, c]), [2, 3, 4], window, :share, each(none, baseline))
+  for track in found.used {
+    expect track.values.all(value => value is some(number) and number.is_finite())
+    if track.baseline is some(level) { expect level.mean.is_finite() }
+  }
+
+  for summary in found.offsets.filter_map(offset => offset.summary) {
+    Summary { mean, min: low, lower_quartile, median, upper_quartile, max: high } = summary
+    expect [mean, low, lower_quartile, median, upper_quartile, high].all(x => x.is_finite())
+  }
 }
 
 test "a baseline that's empty, passes the anchor or needs no readings is refused" {
