@@ -88,6 +88,9 @@ pub fn line_up(
   // An offset counts exactly the anchors that have a value there, and has no summary without one.
   claim if succeeds { counts_contributors(result.offsets, result.used) }
 
+  // A summary is made from each of those values once, and from nothing else.
+  claim if succeeds { summarizes_contributors(result.offsets, result.used) }
+
   // The offsets are the window's steps.
   claim if succeeds { are_steps(result.offsets, window) }
 
@@ -95,6 +98,13 @@ pub fn line_up(
   // step.
   claim if succeeds {
     every track in result.used { shows_readings(track, readings, anchors, window) }
+  }
+
+  // That value is the mean of just those readings, measured against the anchor's own baseline.
+  claim if succeeds {
+    every track in result.used {
+      has_right_values(track, series.samples_of(readings), anchors, window, baseline)
+    }
   }
 
   // A window is whole, except that the midpoint rule takes out just the times that a nearer
@@ -165,6 +175,7 @@ fn cut_track(
     has_right_baseline(result, samples, anchors, window, overlap, baseline)
   }
 
+  claim if succeeds { has_right_values(result, samples, anchors, window, baseline) }
   claim if succeeds { shows_samples(result, samples, anchors, window) }
   claim if succeeds and overlap is not :share { stays_clear(result, anchors, events, window) }
   claim if succeeds {
@@ -174,9 +185,7 @@ fn cut_track(
   event = Event { anchor, at: anchors[anchor] }
   room = collisions.room_for(event, events, window, overlap)
   span = window.span().within(room)
-  kept = series.around(samples, event.at, span)
-  if kept.is_empty() { fail :no_readings }
-  values = window.steps().map(step => series.level(series.around(kept, event.at, step)))
+  values = step_means(samples, event.at, span, window)
 
   wanted = baseline else return Track { anchor, span, baseline: none, values }
   level = baselines.level_for(wanted, samples, event.at, room)
@@ -184,10 +193,41 @@ fn cut_track(
   Track { anchor, span, baseline: level, values: measured }
 }
 
+// Returns the mean of the samples in each of the window's steps, of those that are in the span.
+fn step_means(samples: [Sample], at: Int, span: Span, window: Window) -> List<F64?> fails Reason {
+  require window.is_valid()
+  proved require series.is_in_order(samples)
+  claim if succeeds { result.size == window.step_count() }
+  claim if succeeds {
+    every k, value in result { identical(value, step_mean(samples, at, span, k, window)) }
+  }
+
+  claim if succeeds {
+    every k, value in result {
+      (value is not none) == any sample in samples { is_in_step(span, k, sample.at - at, window) }
+    }
+  }
+
+  kept = series.around(samples, at, span)
+  if kept.is_empty() { fail :no_readings }
+  steps = window.steps()
+  prove every k, step in steps {
+    identical(
+      kept.filter(sample => step.covers(sample.at - at)),
+      samples.filter(sample => is_in_step(span, k, sample.at - at, window)),
+    )
+  } by {
+    filter_twice(samples, at, span, k, step, window)
+  }
+
+  steps.map(step => series.level(series.around(kept, at, step)))
+}
+
 fn summarize_offsets(tracks: [Track], window: Window) -> List<Offset> {
   proved require window.is_valid()
   proved require every track in tracks { track.values.size == window.step_count() }
   claim are_steps(result, window) and counts_contributors(result, tracks)
+  claim summarizes_contributors(result, tracks)
 
   steps = window.steps()
   List.filled_by(steps.size, k => {

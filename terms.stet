@@ -19,6 +19,15 @@ spec fn counts_contributors(offsets: [Offset], tracks: [Track]) -> Bool {
   }
 }
 
+spec fn summarizes_contributors(offsets: [Offset], tracks: [Track]) -> Bool {
+  every k, offset in offsets {
+    identical(
+      offset.summary,
+      statistics.summarize(tracks.filter_map(track => try track.values.get(k))),
+    )
+  }
+}
+
 spec fn are_apart(a: Track, b: Track, anchors: [Int]) -> Bool {
   a.anchor < anchors.size and b.anchor < anchors.size and every time: Int {
     not (draws_on(a, time - anchors[a.anchor]) and draws_on(b, time - anchors[b.anchor]))
@@ -46,16 +55,16 @@ spec fn are_steps(offsets: [Offset], window: Window) -> Bool {
     and every k, offset in offsets { offset.offset == k * window.step - window.before }
 }
 
-spec fn is_in_step(track: Track, k: Int, offset: Int, window: Window) -> Bool {
+spec fn is_in_step(span: Span, k: Int, offset: Int, window: Window) -> Bool {
   from = k * window.step - window.before
-  track.span.covers(offset) and from <= offset < from + window.step
+  span.covers(offset) and from <= offset < from + window.step
 }
 
 spec fn shows_readings(track: Track, readings: [Reading], anchors: [Int], window: Window) -> Bool {
   at = anchors.get(track.anchor) else return false
   every k, value in track.values {
     (value is not none) == any reading in readings {
-      reading.value is not none and is_in_step(track, k, reading.at - at, window)
+      reading.value is not none and is_in_step(track.span, k, reading.at - at, window)
     }
   }
 }
@@ -63,7 +72,8 @@ spec fn shows_readings(track: Track, readings: [Reading], anchors: [Int], window
 spec fn shows_samples(track: Track, samples: [Sample], anchors: [Int], window: Window) -> Bool {
   at = anchors.get(track.anchor) else return false
   every k, value in track.values {
-    (value is not none) == any sample in samples { is_in_step(track, k, sample.at - at, window) }
+    (value is not none)
+      == any sample in samples { is_in_step(track.span, k, sample.at - at, window) }
   }
 }
 
@@ -113,4 +123,37 @@ spec fn has_right_baseline(
       level.span.covers(offset)
         == (asked.from <= offset < asked.to and may_look_back(at, offset, anchors, window, overlap))
     }
+}
+
+spec fn step_mean(samples: [Sample], at: Int, span: Span, k: Int, window: Window) -> F64? {
+  in_step = samples.filter(sample => is_in_step(span, k, sample.at - at, window))
+  statistics.mean(in_step.map(sample => sample.value))
+}
+
+spec fn has_right_values(
+  track: Track,
+  samples: [Sample],
+  anchors: [Int],
+  window: Window,
+  baseline: Baseline?,
+) -> Bool {
+  at = anchors.get(track.anchor) else return false
+  every k, value in track.values {
+    mean = step_mean(samples, at, track.span, k, window)
+    if mean is some(number) and baseline is some(asked) and track.baseline is some(level) {
+      identical(value, baselines.measure_one(number, asked.measure, level.mean))
+    } else {
+      identical(value, mean)
+    }
+  }
+}
+
+proof fn filter_twice(samples: [Sample], at: Int, span: Span, k: Int, step: Span, window: Window) {
+  require step.from == k * window.step - window.before and step.to == step.from + window.step
+  claim identical(
+    samples
+      .filter(sample => span.covers(sample.at - at))
+      .filter(sample => step.covers(sample.at - at)),
+    samples.filter(sample => is_in_step(span, k, sample.at - at, window)),
+  )
 }

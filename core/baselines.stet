@@ -55,7 +55,7 @@ pub fn measure_all(values: [F64?], measure: Measure, mean: F64) -> List<F64?> fa
   measured
 }
 
-fn measure_one(value: F64, measure: Measure, mean: F64) -> F64 {
+pub fn measure_one(value: F64, measure: Measure, mean: F64) -> F64 {
   match measure {
     :difference => value - mean
     :ratio => value / mean

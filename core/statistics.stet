@@ -40,6 +40,7 @@ fn mean_unless_overflow(values: [F64]) -> F64 {
 // Returns none if there are no values.
 pub fn summarize(values: [F64]) -> Summary? {
   claim (result is none) == values.is_empty()
+  claim if result is some(summary) { identical(mean(values), summary.mean) }
 
   average = try mean(values)
   ranked = sorted.quantiles(values, [0.0, 0.25, 0.5, 0.75, 1.0]) else panic("a value is NaN")
