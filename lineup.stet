@@ -68,6 +68,8 @@ pub fn line_up(
   overlap: Overlap,
   baseline: Baseline? = none,
 ) -> Lineup fails Problem {
+  spec call = Call { samples: series.samples_of(readings), anchors, window, overlap, baseline }
+
   claim fails
     == (not window.is_valid()
       or (baseline is some(asked) and not asked.is_valid())
@@ -102,23 +104,19 @@ pub fn line_up(
 
   // That value is the mean of just those readings, measured against the anchor's own baseline.
   claim if succeeds {
-    every track in result.used {
-      has_right_values(track, series.samples_of(readings), anchors, window, baseline)
-    }
+    every track in result.used { call.has_right_values(track) }
   }
 
   // A window is whole, except that the midpoint rule takes out just the times that a nearer
   // anchor's window reaches.
   claim if succeeds {
-    every track in result.used { has_right_span(track, anchors, window, overlap) }
+    every track in result.used { call.has_right_span(track) }
   }
 
   // A baseline has all the offsets that were asked for, except any that an earlier window rules
   // out. Its count and its mean are those of the readings there that aren't missing.
   claim if succeeds {
-    every track in result.used {
-      has_right_baseline(track, series.samples_of(readings), anchors, window, overlap, baseline)
-    }
+    every track in result.used { call.has_right_baseline(track) }
   }
 
   // Unless windows are shared, no time belongs to two anchors, in their windows or their baselines.
@@ -170,12 +168,12 @@ fn cut_track(
     and timeline.is_in_order(events)
     and timeline.lists_all(events, anchors)
     and series.is_in_order(samples)
-  claim if succeeds { has_right_span(result, anchors, window, overlap) }
-  claim if succeeds {
-    has_right_baseline(result, samples, anchors, window, overlap, baseline)
-  }
+  spec call = Call { samples, anchors, window, overlap, baseline }
 
-  claim if succeeds { has_right_values(result, samples, anchors, window, baseline) }
+  claim if succeeds { call.has_right_span(result) }
+  claim if succeeds { call.has_right_baseline(result) }
+
+  claim if succeeds { call.has_right_values(result) }
   claim if succeeds { shows_samples(result, samples, anchors, window) }
   claim if succeeds and overlap is not :share { stays_clear(result, anchors, events, window) }
   claim if succeeds {

@@ -77,70 +77,57 @@ spec fn shows_samples(track: Track, samples: [Sample], anchors: [Int], window: W
   }
 }
 
-// Whether an offset is in the part of its window that the anchor at `at` keeps.
-spec fn keeps(at: Int, offset: Int, anchors: [Int], window: Window, overlap: Overlap) -> Bool {
-  window.reaches(offset)
-    and (overlap is not :midpoint
-      or every rival in anchors { not collisions.wins(rival, at, at + offset, window) })
-}
-
-spec fn has_right_span(track: Track, anchors: [Int], window: Window, overlap: Overlap) -> Bool {
-  at = anchors.get(track.anchor) else return false
-  every offset: Int {
-    track.span.covers(offset) == keeps(at, offset, anchors, window, overlap)
-  }
-}
-
-// Whether the anchor at `at` may use an offset for its baseline. Unless windows are shared, it has
-// to be one that the anchor keeps, or come after the end of every earlier anchor's window.
-spec fn may_look_back(
-  at: Int,
-  offset: Int,
-  anchors: [Int],
-  window: Window,
-  overlap: Overlap,
-) -> Bool {
-  overlap is :share
-    or keeps(at, offset, anchors, window, overlap)
-    or every other in anchors { other >= at or at + offset >= other + window.after }
-}
-
-spec fn has_right_baseline(
-  track: Track,
-  samples: [Sample],
-  anchors: [Int],
-  window: Window,
-  overlap: Overlap,
-  baseline: Baseline?,
-) -> Bool {
-  at = anchors.get(track.anchor) else return false
-  asked = baseline else return track.baseline is none
-  level = track.baseline else return false
-  values = samples.filter(sample => level.span.covers(sample.at - at)).map(sample => sample.value)
-  level.count == values.size
-    and identical(statistics.mean(values), level.mean)
-    and every offset: Int {
-      level.span.covers(offset)
-        == (asked.from <= offset < asked.to and may_look_back(at, offset, anchors, window, overlap))
-    }
-}
-
 spec fn step_mean(samples: [Sample], at: Int, span: Span, k: Int, window: Window) -> F64? {
   in_step = samples.filter(sample => is_in_step(span, k, sample.at - at, window))
   statistics.mean(in_step.map(sample => sample.value))
 }
 
-spec fn has_right_values(
-  track: Track,
-  samples: [Sample],
-  anchors: [Int],
+// The arguments of one call of `line_up`. Its samples are the readings that aren't missing.
+spec data Call {
+  samples: List<Sample>,
+  anchors: List<Int>,
   window: Window,
+  overlap: Overlap,
   baseline: Baseline?,
-) -> Bool {
-  at = anchors.get(track.anchor) else return false
+}
+
+// Whether an offset is in the part of its window that the anchor at `at` keeps.
+spec fn Call.keeps(self, at: Int, offset: Int) -> Bool {
+  @window.reaches(offset)
+    and (@overlap is not :midpoint
+      or every rival in @anchors { not collisions.wins(rival, at, at + offset, @window) })
+}
+
+// Whether an offset is in the baseline of the anchor at `at`. Unless windows are shared, it has to
+// be one that the anchor keeps, or come after the end of every earlier anchor's window.
+spec fn Call.looks_back_to(self, at: Int, offset: Int) -> Bool {
+  @baseline is some(asked)
+    and asked.from <= offset < asked.to
+    and (@overlap is :share
+      or @keeps(at, offset)
+      or every other in @anchors { other >= at or at + offset >= other + @window.after })
+}
+
+spec fn Call.has_right_span(self, track: Track) -> Bool {
+  at = @anchors.get(track.anchor) else return false
+  every offset: Int { track.span.covers(offset) == @keeps(at, offset) }
+}
+
+spec fn Call.has_right_baseline(self, track: Track) -> Bool {
+  at = @anchors.get(track.anchor) else return false
+  if @baseline is none { return track.baseline is none }
+  level = track.baseline else return false
+  values = @samples.filter(sample => level.span.covers(sample.at - at)).map(sample => sample.value)
+  level.count == values.size
+    and identical(statistics.mean(values), level.mean)
+    and every offset: Int { level.span.covers(offset) == @looks_back_to(at, offset) }
+}
+
+spec fn Call.has_right_values(self, track: Track) -> Bool {
+  at = @anchors.get(track.anchor) else return false
   every k, value in track.values {
-    mean = step_mean(samples, at, track.span, k, window)
-    if mean is some(number) and baseline is some(asked) and track.baseline is some(level) {
+    mean = step_mean(@samples, at, track.span, k, @window)
+    if mean is some(number) and @baseline is some(asked) and track.baseline is some(level) {
       identical(value, baselines.measure_one(number, asked.measure, level.mean))
     } else {
       identical(value, mean)
