@@ -14,7 +14,7 @@ import ./core/spans
 import ./core/statistics
 import ./core/timeline { Event }
 
-part terms
+part terms, proofs/lemmas
 
 pub type Baseline = baselines.Baseline
 pub type Level = baselines.Level
@@ -86,6 +86,16 @@ pub fn line_up(
 
   // Every anchor is either used or excluded, exactly once.
   claim if succeeds { lists_each_once(result.used, result.excluded, anchors.size) }
+
+  // An anchor's reason is true of it, and no reason that's listed before that one is.
+  claim if succeeds {
+    every left_out in result.excluded { call.is_first_reason(left_out.reason, left_out.anchor) }
+  }
+
+  // No reason is true of an anchor that's used. So an anchor is used exactly when it has none.
+  claim if succeeds {
+    every track in result.used { call.has_no_reason(track.anchor) }
+  }
 
   // An offset counts exactly the anchors that have a value there, and has no summary without one.
   claim if succeeds { counts_contributors(result.offsets, result.used) }
@@ -168,11 +178,13 @@ fn cut_track(
     and timeline.is_in_order(events)
     and timeline.lists_all(events, anchors)
     and series.is_in_order(samples)
+  proved require if baseline is some(asked) { asked.is_valid() }
   spec call = Call { samples, anchors, window, overlap, baseline }
 
+  claim if fails reason { call.is_first_reason(reason, anchor) }
+  claim if succeeds { call.has_no_reason(anchor) }
   claim if succeeds { call.has_right_span(result) }
   claim if succeeds { call.has_right_baseline(result) }
-
   claim if succeeds { call.has_right_values(result) }
   claim if succeeds { shows_samples(result, samples, anchors, window) }
   claim if succeeds and overlap is not :share { stays_clear(result, anchors, events, window) }
@@ -183,9 +195,15 @@ fn cut_track(
   event = Event { anchor, at: anchors[anchor] }
   room = collisions.room_for(event, events, window, overlap)
   span = window.span().within(room)
+  proof kept_means_agree(call, event.at, span)
   values = step_means(samples, event.at, span, window)
 
   wanted = baseline else return Track { anchor, span, baseline: none, values }
+  proof baseline_values_agree(
+    call,
+    event.at,
+    Span { from: wanted.from, to: wanted.to }.within(room),
+  )
   level = baselines.level_for(wanted, samples, event.at, room)
   measured = baselines.measure_all(values, wanted.measure, level.mean)
   Track { anchor, span, baseline: level, values: measured }
@@ -195,6 +213,8 @@ fn cut_track(
 fn step_means(samples: [Sample], at: Int, span: Span, window: Window) -> List<F64?> fails Reason {
   require window.is_valid()
   proved require series.is_in_order(samples)
+  claim fails == not any sample in samples { span.covers(sample.at - at) }
+  claim if fails reason { reason is :no_readings }
   claim if succeeds { result.size == window.step_count() }
   claim if succeeds {
     every k, value in result { identical(value, step_mean(samples, at, span, k, window)) }

@@ -83,7 +83,7 @@ spec fn step_mean(samples: [Sample], at: Int, span: Span, k: Int, window: Window
 }
 
 // The arguments of one call of `line_up`. Its samples are the readings that aren't missing.
-spec data Call {
+data Call {
   samples: List<Sample>,
   anchors: List<Int>,
   window: Window,
@@ -135,12 +135,64 @@ spec fn Call.has_right_values(self, track: Track) -> Bool {
   }
 }
 
-proof fn filter_twice(samples: [Sample], at: Int, span: Span, k: Int, step: Span, window: Window) {
-  require step.from == k * window.step - window.before and step.to == step.from + window.step
-  claim identical(
-    samples
-      .filter(sample => span.covers(sample.at - at))
-      .filter(sample => step.covers(sample.at - at)),
-    samples.filter(sample => is_in_step(span, k, sample.at - at, window)),
-  )
+// Whether a reason is true of an anchor.
+spec fn Call.applies(self, reason: Reason, anchor: Size) -> Bool {
+  at = @anchors.get(anchor) else return false
+  match reason {
+    :same_time_as(other) => @overlap is :midpoint and other < anchor and @anchors[other] == at
+    :overlaps(other) => @overlap is :drop
+      and other != anchor
+      and @anchors.get(other) is some(time)
+      and collisions.distance(time, at) < @window.before + @window.after
+    :no_readings => not any sample in @samples { @keeps(at, sample.at - at) }
+    :too_little_baseline(short) => @baseline is some(asked)
+      and short.found == @baseline_values(at).size
+      and short.needed == asked.min_readings
+      and short.found < short.needed
+    :baseline_not_positive(mean) => @baseline is some(asked)
+      and asked.measure is not :difference
+      and identical(statistics.mean(@baseline_values(at)), mean)
+      and mean <= 0.0
+    :overflow => @baseline is some(asked)
+      and statistics.mean(@baseline_values(at)) is some(mean)
+      and @window.is_valid()
+      and any k in 0..@window.step_count() {
+        @kept_mean(at, k) is some(value)
+          and not baselines.measure_one(value, asked.measure, mean).is_finite()
+      }
+  }
+}
+
+spec fn Call.baseline_values(self, at: Int) -> [F64] {
+  @samples.filter(sample => @looks_back_to(at, sample.at - at)).map(sample => sample.value)
+}
+
+spec fn Call.kept_mean(self, at: Int, k: Int) -> F64? {
+  from = k * @window.step - @window.before
+  in_step = @samples.filter(sample => {
+    from <= sample.at - at < from + @window.step and @keeps(at, sample.at - at)
+  })
+
+  statistics.mean(in_step.map(sample => sample.value))
+}
+
+// A reason's row in README.md's table.
+spec fn rank(reason: Reason) -> Int {
+  match reason {
+    :same_time_as(_) => 1
+    :overlaps(_) => 2
+    :no_readings => 3
+    :too_little_baseline(_) => 4
+    :baseline_not_positive(_) => 5
+    :overflow => 6
+  }
+}
+
+spec fn Call.is_first_reason(self, reason: Reason, anchor: Size) -> Bool {
+  @applies(reason, anchor)
+    and every other: Reason { rank(other) >= rank(reason) or not @applies(other, anchor) }
+}
+
+spec fn Call.has_no_reason(self, anchor: Size) -> Bool {
+  every reason: Reason { not @applies(reason, anchor) }
 }

@@ -14,6 +14,16 @@ pub fn room_for(event: Event, events: [Event], window: Window, overlap: Overlap)
     fails Reason {
   require window.is_valid()
   proved require timeline.is_in_order(events)
+  proved require every other in events { other.anchor != event.anchor or other.at == event.at }
+  claim fails == any other in events { rules_out(other, event, window, overlap) }
+  claim if fails reason {
+    any other in events {
+      rules_out(other, event, window, overlap)
+        and reason
+          == if overlap is :drop { :overlaps(other.anchor) } else { :same_time_as(other.anchor) }
+    }
+  }
+
   claim if succeeds and overlap is not :share {
     every other in events { keeps_clear(event, result, other, window) }
   }
@@ -79,6 +89,16 @@ fn boundary(earlier: Int, later: Int, window: Window) -> i128 {
 
   midpoint = earlier + (i128(later) - earlier + 1) / 2
   min(i128(earlier) + window.after, max(midpoint, i128(later) - window.before))
+}
+
+// Whether another event leaves this one with no window at all.
+pub spec fn rules_out(other: Event, event: Event, window: Window, overlap: Overlap) -> Bool {
+  match overlap {
+    :share => false
+    :midpoint => other.at == event.at and other.anchor < event.anchor
+    :drop =>
+      other.anchor != event.anchor and distance(other.at, event.at) < window.before + window.after
+  }
 }
 
 // Whether the anchor at `rival` takes a time from the one at `at`, under the midpoint rule. It does

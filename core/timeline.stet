@@ -22,6 +22,10 @@ pub fn neighbors_of(event: Event, events: [Event]) -> Neighbors {
   proved require is_in_order(events)
   claim are_closest(result, event, events)
   claim if result.earlier is some(earlier) { events.has(earlier) }
+  claim if result.twin is some(twin) {
+    events.has(twin) and twin.at == event.at and twin.anchor != event.anchor
+  }
+
   claim if result.later is some(later) { events.has(later) }
 
   start = events.partition_point(other => other.at < event.at)
