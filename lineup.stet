@@ -129,6 +129,11 @@ pub fn line_up(
     every track in result.used { call.has_right_baseline(track) }
   }
 
+  // Unless overlaps are dropped, no reading in any anchor's window goes to nobody.
+  claim if succeeds and overlap is not :drop {
+    every sample in call.samples { call.accounts_for(sample.at, result.used, result.excluded) }
+  }
+
   // Unless windows are shared, no time belongs to two anchors, in their windows or their baselines.
   claim if succeeds and overlap is not :share {
     every a in result.used {
@@ -153,6 +158,12 @@ pub fn line_up(
     }
 
     used.push(track)
+  }
+
+  prove if overlap is not :drop {
+    every sample in samples { call.accounts_for(sample.at, used, excluded) }
+  } by {
+    nothing_is_lost(call, used, excluded)
   }
 
   Lineup { offsets: summarize_offsets(used, window), used, excluded }

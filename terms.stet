@@ -196,3 +196,17 @@ spec fn Call.is_first_reason(self, reason: Reason, anchor: Size) -> Bool {
 spec fn Call.has_no_reason(self, anchor: Size) -> Bool {
   every reason: Reason { not @applies(reason, anchor) }
 }
+
+// If a time is in any anchor's window, then a used anchor keeps it, or else it's in the window of
+// an anchor that was excluded over its baseline. This doesn't depend on where cuts fall.
+spec fn Call.accounts_for(self, time: Int, used: [Track], excluded: [Exclusion]) -> Bool {
+  (every at in @anchors { not @window.reaches(time - at) })
+    or (any track in used {
+      @anchors.get(track.anchor) is some(at) and track.span.covers(time - at)
+    })
+    or any left_out in excluded {
+      left_out.reason is :too_little_baseline(_) | :baseline_not_positive(_) | :overflow
+        and @anchors.get(left_out.anchor) is some(at)
+        and @window.reaches(time - at)
+    }
+}
