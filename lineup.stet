@@ -87,6 +87,9 @@ pub fn line_up(
   // Every anchor is either used or excluded, exactly once.
   claim if succeeds { lists_each_once(result.used, result.excluded, anchors.size) }
 
+  // Both lists keep the order in which the anchors were given.
+  claim if succeeds { keeps_order(result.used, result.excluded) }
+
   // An anchor's reason is true of it, and no reason that's listed before that one is.
   claim if succeeds {
     every left_out in result.excluded { call.is_first_reason(left_out.reason, left_out.anchor) }

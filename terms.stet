@@ -12,6 +12,11 @@ spec fn lists_each_once(used: [Track], excluded: [Exclusion], anchor_count: Int)
     }
 }
 
+spec fn keeps_order(used: [Track], excluded: [Exclusion]) -> Bool {
+  (every k in 1..used.size { used[k - 1].anchor < used[k].anchor })
+    and every k in 1..excluded.size { excluded[k - 1].anchor < excluded[k].anchor }
+}
+
 spec fn counts_contributors(offsets: [Offset], tracks: [Track]) -> Bool {
   (every track in tracks { track.values.size == offsets.size }) and every k, offset in offsets {
     offset.count == tracks.count(track => track.values.get(k) is some(value) and value is not none)

@@ -46,6 +46,9 @@ pub fn Window.span(self) -> Span {
 pub fn Window.step_count(self) -> Int {
   require @is_valid()
 
+  // The claims on `line_up` use this, so the steps have to fill the whole window.
+  claim result * @step == @before + @after
+
   (@before + @after) / @step
 }
 
