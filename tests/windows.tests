@@ -1,4 +1,4 @@
-import lineup { Reading, Window, line_up }
+import lineup { Problem, Reading, Window, line_up }
 import ./helpers { counts, daily, days, means, numbered, reasons, rows }
 
 test "windows are lined up at zero, in the order that their anchors were given" {
@@ -54,4 +54,10 @@ test "a refusal names the first reading in the list that isn't finite" {
   readings = daily([1.0, F64.nan(), none, F64.infinity(), 2.0, 3.0])
   expect line_up(readings, [0], days(0, 1), :share) fails :not_finite(1)
   expect line_up(readings.reversed(), [0], days(0, 1), :share) fails :not_finite(2)
+}
+
+test "a refusal says what to mend" {
+  expect "{Problem.not_finite(3)}" == "reading 3 is infinite or NaN; use none for a missing value"
+  expect "{Problem.invalid_window}".starts_with("a window must be")
+  expect "{Problem.invalid_baseline}".starts_with("a baseline needs")
 }
