@@ -59,7 +59,8 @@ their mean is the anchor's value there. For daily totals, add up each day's sale
 `:difference`, `:ratio` or `:percent_change` from that mean. Unless windows are shared, a baseline
 reaches back no further than the end of the previous anchor's window.
 
-The call fails if the window or the baseline is invalid, or if a value is infinite or NaN.
+The call fails if the window or the baseline is invalid, or if a value is infinite or NaN. Then
+`:not_finite` has the position of the first such reading.
 
 ## What you get
 - `offsets` has each step's `offset`, the `count` of anchors with a value there, and a `summary` of
@@ -74,23 +75,46 @@ The call fails if the window or the baseline is invalid, or if a value is infini
 | `:no_readings` | The part of the window that it kept has no values. |
 | `:too_little_baseline(shortfall)` | Its baseline has fewer than `min_readings` values. |
 | `:baseline_not_positive(mean)` | A ratio or a percent change would divide by zero or less. |
-| `:overflow` | Measuring a value overflowed an F64. |
+| `:overflow` | A measured value is too large for an F64. |
 
 The result takes memory for every step of every used anchor, so choose a step that suits your unit.
 Five million readings and 100,000 anchors with 60 steps each take about a second and 250 MB.
 
 ## What's proved
-For every call that returns:
-- Every anchor is either used or listed with a reason, exactly once.
+The claims are at the top of `line_up`, and terms.stet defines their terms. They hold for every call
+that doesn't panic:
+- A call fails exactly when its window or baseline is invalid, or a value isn't finite. The failure
+  names something that's really wrong, and `:not_finite` names the first such reading.
+- Every anchor is either used or listed with a reason, exactly once and in the order given.
+- An anchor is excluded exactly when a reason in the table is true of it, and it gets the first one
+  that is. The anchor, the counts or the mean that a reason names are right too.
+- A used anchor's span is its whole window, except that `:midpoint` takes out just the times that go
+  to another anchor by that rule.
+- Under `:share` and `:midpoint`, no reading in any window is lost. It's in a used anchor's span, or
+  in the window of an anchor that was excluded over its baseline or for overflow.
+- A baseline's span is all that was asked for, back to the end of the previous window unless windows
+  are shared. Its count and its mean come from exactly the readings there that aren't missing.
 - Under `:midpoint` and `:drop`, no time is in the spans of two used anchors, counting both their
-  windows and their baselines. Looking up a span finds exactly the readings in it.
-- A used anchor has a value at a step exactly when a reading that isn't missing lies in its part of
-  that step. So a gap never turns into a zero.
+  windows and their baselines.
+- The offsets are the window's steps. An anchor's value at one is the mean of exactly the readings
+  in its part of that step that aren't missing, measured against its own baseline if it has one.
+  It's `none` exactly when there are no such readings.
 - An offset's count is the number of used anchors with a value there, and it has a summary exactly
-  when that count isn't zero.
+  when that count isn't zero. The summary is made from each of those values once, and nothing else.
+
+So a missing reading never counts as zero, in a step, a baseline or a summary.
 
 ## What's only tested
-The numbers themselves are tested: means, baselines, measures and summaries, that missing readings
-don't affect them, and that they stay finite. So are which anchors get excluded and why, where a cut
-falls, and that a cut loses no reading. The tests use examples, and compare generated cases with a
-slow model. That a call never panics isn't proved.
+The proofs say which numbers go into each calculation, and stop at the arithmetic. They call the
+package's own `mean`, `measure_one` and `summarize`, so these are only tested:
+- That a mean, a difference, a ratio, a percent change and a summary's figures are worked out
+  correctly. That includes the arithmetic behind `:baseline_not_positive` and `:overflow`.
+- That means and summaries are finite, and that the order of the readings doesn't change them.
+- The wording of reasons and failures.
+
+The tests use examples, and compare generated cases with a slow model. They also move those cases to
+the ends of time, and stretch them to very long windows and baselines.
+
+That a measured value is finite is checked on every call, and its anchor is excluded if it isn't.
+That a call never panics isn't proved: overflows and indexes that the compiler can't rule out are
+checked at run time, and a window with too many steps can run out of memory.
