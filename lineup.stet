@@ -59,14 +59,18 @@ Problem is Shown {
   }
 }
 
+pub const default_max_bytes = 4_000_000_000
+
 // Lines up the readings around each of the anchors' times. Neither list has to be in order. If a
-// step has several readings, their mean is the anchor's value there.
+// step has several readings, their mean is the anchor's value there. `max_bytes` limits the memory
+// that the result's steps may take.
 pub fn line_up(
   readings: [Reading],
   anchors: [Int],
   window: Window,
   overlap: Overlap,
   baseline: Baseline? = none,
+  max_bytes: Int = default_max_bytes,
 ) -> Lineup fails Problem {
   spec call = Call { samples: series.samples_of(readings), anchors, window, overlap, baseline }
 
@@ -83,6 +87,9 @@ pub fn line_up(
       and is_not_finite(readings[index])
       and every earlier in 0..index { not is_not_finite(readings[earlier]) }
   }
+
+  // However long the window and however many the anchors, the result stays within the limit.
+  claim if succeeds { bytes_in(result.offsets, result.used) <= max_bytes }
 
   // Every anchor is either used or excluded, exactly once.
   claim if succeeds { lists_each_once(result.used, result.excluded, anchors.size) }

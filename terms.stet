@@ -2,6 +2,11 @@
 
 part of lineup
 
+// The memory that a result's steps take, as README.md counts it.
+spec fn bytes_in(offsets: [Offset], tracks: [Track]) -> Int {
+  96 * offsets.size + 16 * tracks.sum(track => track.values.size)
+}
+
 spec fn lists_each_once(used: [Track], excluded: [Exclusion], anchor_count: Int) -> Bool {
   (every track in used { track.anchor < anchor_count })
     and (every exclusion in excluded { exclusion.anchor < anchor_count })
