@@ -9,6 +9,8 @@
   the anchors, but only the overlap is divided. A reading that one window alone covers stays in it.
 - **What if a step holds several readings?** They're averaged. No total is offered, since a total
   would count a missing reading as zero.
+- **How large may a result be?** The spec gives no sizes. One of more than 4 GB is refused unless the
+  caller raises `max_bytes`, since running out of memory stops their whole program.
 
 ## Rules that must always hold
 1. A missing reading never counts as zero, whether in a window, a baseline or a summary.

@@ -77,14 +77,20 @@ The call fails if the window or the baseline is invalid, or if a value is infini
 | `:baseline_not_positive(mean)` | A ratio or a percent change would divide by zero or less. |
 | `:overflow` | A measured value is too large for an F64. |
 
-The result takes memory for every step of every used anchor, so choose a step that suits your unit.
+## Memory and time
+Each step is counted as 96 bytes, and 16 more for each used anchor, so choose a step that suits your
+unit. If that comes to more than `max_bytes`, the call fails with `:too_large`. The limit is 4 GB
+unless you pass another, as in `max_bytes: 50_000_000`. A call may use about that much before it
+fails, besides what grows with the lists that you pass, so choose a limit that you can spare.
+
 Five million readings and 100,000 anchors with 60 steps each take about a second and 250 MB.
 
 ## What's proved
 The claims are at the top of `line_up`, and terms.stet defines their terms. They hold for every call
 that doesn't panic:
-- A call fails exactly when its window or baseline is invalid, or a value isn't finite. The failure
-  names something that's really wrong, and `:not_finite` names the first such reading.
+- A call fails exactly when its window or baseline is invalid, a value isn't finite, or its result
+  would exceed `max_bytes` as counted above. The failure names something that's really wrong, and
+  `:not_finite` names the first such reading.
 - Every anchor is either used or listed with a reason, exactly once and in the order given.
 - An anchor is excluded exactly when a reason in the table is true of it, and it gets the first one
   that is. The anchor, the counts or the mean that a reason names are right too.
@@ -117,4 +123,4 @@ the ends of time, and stretch them to very long windows and baselines.
 
 That a measured value is finite is checked on every call, and its anchor is excluded if it isn't.
 That a call never panics isn't proved: overflows and indexes that the compiler can't rule out are
-checked at run time, and a window with too many steps can run out of memory.
+checked at run time.

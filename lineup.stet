@@ -46,7 +46,7 @@ pub data Track {
 pub data Exclusion { anchor: Size, reason: Reason }
 
 // Why a whole call was refused. `not_finite` has the position of the first such reading.
-pub type Problem = invalid_window | invalid_baseline | not_finite(Size)
+pub type Problem = invalid_window | invalid_baseline | not_finite(Size) | too_large
 
 Problem is Shown {
   fn text(self) -> Text {
@@ -55,11 +55,16 @@ Problem is Shown {
         "a window must be one or more whole steps, with its anchor on a step's edge"
       :invalid_baseline => "a baseline needs from < to <= 0 and min_readings >= 1"
       :not_finite(index) => "reading {index} is infinite or NaN; use none for a missing value"
+      :too_large => "the result would exceed max_bytes; use a longer step, or raise that limit"
     }
   }
 }
 
 pub const default_max_bytes = 4_000_000_000
+
+// The memory that each step takes, rounded up: for working out its Offset, and in each Track.
+const bytes_per_offset = 96
+const bytes_per_value = 16
 
 // Lines up the readings around each of the anchors' times. Neither list has to be in order. If a
 // step has several readings, their mean is the anchor's value there. `max_bytes` limits the memory
@@ -77,7 +82,8 @@ pub fn line_up(
   claim fails
     == (not window.is_valid()
       or (baseline is some(asked) and not asked.is_valid())
-      or readings.any(is_not_finite))
+      or readings.any(is_not_finite)
+      or call.needs_more_than(max_bytes))
 
   // A refusal names what's wrong, and of the readings that aren't finite, it names the first.
   claim if fails :invalid_window { not window.is_valid() }
@@ -87,6 +93,8 @@ pub fn line_up(
       and is_not_finite(readings[index])
       and every earlier in 0..index { not is_not_finite(readings[earlier]) }
   }
+
+  claim if fails :too_large { call.needs_more_than(max_bytes) }
 
   // However long the window and however many the anchors, the result stays within the limit.
   claim if succeeds { bytes_in(result.offsets, result.used) <= max_bytes }
@@ -155,12 +163,16 @@ pub fn line_up(
   if baseline is some(given) and not given.is_valid() { fail :invalid_baseline }
   if readings.find_where(is_not_finite) is some(index) { fail :not_finite(index) }
 
+  // Running out of memory would stop the caller's whole program.
+  if result_bytes(window, 0) > max_bytes { fail :too_large }
+
   samples = series.samples_of(readings)
   events = timeline.events_of(anchors)
   var used = List<Track>(), excluded = List<Exclusion>()
   for anchor in 0..anchors.size {
     invariant overlap is :share
       or every track in used { stays_clear(track, anchors, events, window) }
+    invariant used.size == call.usable_count(anchor)
 
     track = cut_track(samples, events, anchors, anchor, window, overlap, baseline) catch reason {
       excluded.push(Exclusion { anchor, reason })
@@ -168,6 +180,7 @@ pub fn line_up(
     }
 
     used.push(track)
+    if result_bytes(window, used.size) > max_bytes { fail :too_large }
   }
 
   prove if overlap is not :drop {
@@ -184,6 +197,12 @@ fn is_not_finite(reading: Reading) -> Bool {
     == (reading.value is some(value) and (value.is_nan() or value.abs() == F64.infinity()))
 
   reading.value is some(value) and not value.is_finite()
+}
+
+fn result_bytes(window: Window, track_count: Size) -> i128 {
+  require window.is_valid()
+
+  i128(window.step_count()) * (bytes_per_offset + bytes_per_value * track_count)
 }
 
 fn cut_track(

@@ -207,6 +207,15 @@ spec fn Call.has_no_reason(self, anchor: Size) -> Bool {
   every reason: Reason { not @applies(reason, anchor) }
 }
 
+// How many of the first `count` anchors have no reason to be excluded.
+spec fn Call.usable_count(self, count: Int) -> Int {
+  range_list(0, count).count(index => Size.of(index) is some(anchor) and @has_no_reason(anchor))
+}
+
+spec fn Call.needs_more_than(self, bytes: Int) -> Bool {
+  @window.is_valid() and @window.step_count() * (96 + 16 * @usable_count(@anchors.size)) > bytes
+}
+
 // If a time is in any anchor's window, then a used anchor keeps it, or else it's in the window of
 // an anchor that was excluded over its baseline. This doesn't depend on where cuts fall.
 spec fn Call.accounts_for(self, time: Int, used: [Track], excluded: [Exclusion]) -> Bool {
