@@ -86,8 +86,8 @@ fails, besides what grows with the lists that you pass, so choose a limit that y
 Five million readings and 100,000 anchors with 60 steps each take about a second and 250 MB.
 
 ## What's proved
-The claims are at the top of `line_up`, and terms.stet defines their terms. They hold for every call
-that doesn't panic:
+The claims are at the top of `line_up`, and terms.stet defines their terms. No call panics outside
+`summarize`, whatever its times and sizes, and these hold for every call that returns or fails:
 - A call fails exactly when its window or baseline is invalid, a value isn't finite, or its result
   would exceed `max_bytes` as counted above. The failure names something that's really wrong, and
   `:not_finite` names the first such reading.
@@ -116,11 +116,10 @@ package's own `mean`, `measure_one` and `summarize`, so these are only tested:
 - That a mean, a difference, a ratio, a percent change and a summary's figures are worked out
   correctly. That includes the arithmetic behind `:baseline_not_positive` and `:overflow`.
 - That means and summaries are finite, and that the order of the readings doesn't change them.
+- That `summarize` never panics, as it would if a mean were NaN.
 - The wording of reasons and failures.
 
 The tests use examples, and compare generated cases with a slow model. They also move those cases to
 the ends of time, and stretch them to very long windows and baselines.
 
 That a measured value is finite is checked on every call, and its anchor is excluded if it isn't.
-That a call never panics isn't proved: overflows and indexes that the compiler can't rule out are
-checked at run time.

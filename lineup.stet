@@ -79,6 +79,9 @@ pub fn line_up(
 ) -> Lineup fails Problem {
   spec call = Call { samples: series.samples_of(readings), anchors, window, overlap, baseline }
 
+  // `summarize` would panic on a NaN. That a mean of finite readings isn't one is only tested.
+  claim never panics except [statistics.summarize]
+
   claim fails
     == (not window.is_valid()
       or (baseline is some(asked) and not asked.is_valid())
