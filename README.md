@@ -110,11 +110,17 @@ The claims are at the top of `line_up`, and terms.stet defines their terms. No c
 
 So a missing reading never counts as zero, in a step, a baseline or a summary.
 
+Two more claims, on `measure_one`, cover the three measures:
+- A value above its baseline never shows as a fall, nor one below it as a rise.
+- Undoing a measure gives the value back, to within 1e-14 of its size and the baseline's together,
+  plus 1e-50. That's for sizes up to 1e25, and a baseline of at least 1e-25 if it's divided by.
+
 ## What's only tested
-The proofs say which numbers go into each calculation, and stop at the arithmetic. They call the
-package's own `mean`, `measure_one` and `summarize`, so these are only tested:
-- That a mean, a difference, a ratio, a percent change and a summary's figures are worked out
-  correctly. That includes the arithmetic behind `:baseline_not_positive` and `:overflow`.
+The proofs say which numbers are passed to the package's own `mean` and `summarize`, and not what
+those do with them. So these are only tested:
+- That a mean and a summary's figures are worked out correctly, from all of those numbers. That
+  includes the mean behind `:baseline_not_positive`.
+- That a measure is accurate outside the sizes above, which includes when it gives `:overflow`.
 - That means and summaries are finite, and that the order of the readings doesn't change them.
 - That `summarize` never panics, as it would if a mean were NaN.
 - The wording of reasons and failures.

@@ -56,6 +56,27 @@ pub fn measure_all(values: [F64?], measure: Measure, mean: F64) -> List<F64?> fa
 }
 
 pub fn measure_one(value: F64, measure: Measure, mean: F64) -> F64 {
+  spec unchanged = if measure is :ratio { 1.0 } else { 0.0 }
+
+  // A rise never shows as a fall, nor a fall as a rise, and a steady value shows as neither.
+  claim if value.is_finite() and mean.is_finite() and (measure is :difference or mean > 0.0) {
+    (if value >= mean { result >= unchanged }) and if value <= mean { result <= unchanged }
+  }
+
+  // Undoing the measure gives the value back, but for rounding. The ranges are for the prover,
+  // which follows rounding only while every number stays under 1e60.
+  claim if value.abs() <= 1e25
+      and mean.abs() <= 1e25
+      and (measure is :difference or mean >= 1e-25) {
+    undone = match measure {
+      :difference => mean + result
+      :ratio => mean * result
+      :percent_change => mean + mean * result / 100.0
+    }
+
+    (undone - value).abs() <= 1e-14 * (value.abs() + mean.abs()) + 1e-50
+  }
+
   match measure {
     :difference => value - mean
     :ratio => value / mean

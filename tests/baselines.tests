@@ -93,7 +93,8 @@ test "an anchor whose measured value overflows is listed" {
 }
 
 test "a percent change that fits an F64 isn't an overflow, however large the readings" {
-  (level, value, change) = each((1e307, 4e307, 300.0), (1e308, -1e308, -200.0))
+  (level, value, change) =
+    each((1e307, 4e307, 300.0), (4e307, 1e307, -75.0), (1e308, -1e308, -200.0))
   found = line_up(daily([level, value]), [1], days(0, 1), :share, last_days(1, 1, :percent_change))
   expect reasons(found).is_empty() and means(found) == [change]
 }

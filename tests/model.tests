@@ -205,6 +205,22 @@ test "a finer unit of time changes no value, count or reason" (case: Case) {
     == found.offsets.map(offset => Offset { ..offset, offset: offset.offset * scale })
 }
 
+// Scaling by a power of two rounds nothing, so the results have to match exactly.
+test "a change of unit scales values and differences, and no ratio or percent" (case: Case) {
+  model = case.model()
+  power = each(-900, -40, 40, 900)
+  readings = model.readings.map(each_one => {
+    Reading { ..each_one, value: each_one.value.map(value => value.ldexp(power)) }
+  })
+
+  is_relative = model.baseline is some(baseline) and baseline.measure is not :difference
+  expected = model.run().used.flat_map(track => track.values).map(value => {
+    if is_relative { value } else { value.map(number => number.ldexp(power)) }
+  })
+
+  expect Model { ..model, readings }.run().used.flat_map(track => track.values) == expected
+}
+
 test "missing readings and the order of readings change nothing" (case: Case) {
   model = case.model()
   present = model.readings.filter(each_one => each_one.value is not none)
