@@ -106,9 +106,9 @@ The claims are at the top of `line_up`, and terms.stet defines their terms. No c
   in its part of that step that aren't missing, measured against its own baseline if it has one.
   It's `none` exactly when there are no such readings.
 - An offset's count is the number of used anchors with a value there, and it has a summary exactly
-  when that count isn't zero. The summary is made from each of those values once, and nothing else.
+  when that count isn't zero. `summarize` is given each of those values once, and nothing else.
 
-So a missing reading never counts as zero, in a step, a baseline or a summary.
+So no zero is ever passed on in place of a missing reading, to a step's mean, a baseline or a summary.
 
 Two more claims, on `measure_one`, cover the three measures:
 - A value above its baseline never shows as a fall, nor one below it as a rise.

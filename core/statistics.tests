@@ -14,6 +14,22 @@ test "a summary interpolates between neighboring values" {
   }
 }
 
+test "every value of a long list counts toward its summary" {
+  last = each(100, 1001, 5002, 100_003)
+
+  // The numbers from 0 to `last`, jumbled by a prime.
+  values = List.filled_by(last + 1, k => F64(k * 7919 % (last + 1)))
+  top = F64(last)
+  expect summarize(values) == Summary {
+    mean: top / 2.0,
+    min: 0.0,
+    lower_quartile: top / 4.0,
+    median: top / 2.0,
+    upper_quartile: top * 0.75,
+    max: top,
+  }
+}
+
 test "the mean of equal values is that value" {
   value = each(0.1, -0.7, 5e-324, F64.max_value(), F64.min_value())
   expect mean(List.filled(each(1..12), value)) == value
