@@ -16,6 +16,13 @@ fn day_number(date: Str) -> Int {
   (Date.parse(date) else panic("not a date: {date}")).day_number()
 }
 
+type NotAFigure { figure: Text }
+
+fn units_sold(figure: Str) -> F64? {
+  if figure == "-" { return none }
+  figure.to_float() else fail NotAFigure { figure }
+}
+
 fn percent(change: F64) -> Text { "{change.to_fixed(1)}%".pad_start(8) }
 
 fn main() {
@@ -23,7 +30,7 @@ fn main() {
   for figure in sales.words() {
     readings.push(Reading {
       at: day_number("2026-03-01") + readings.size,
-      value: figure.to_float(),
+      value: units_sold(figure),
     })
   }
 
