@@ -55,9 +55,10 @@ their mean is the anchor's value there. For daily totals, add up each day's sale
 | `:drop` | Excludes every window that overlaps another. |
 
 **The baseline** is optional. It's the mean of the readings at offsets from `from` up to just short of
-`to`, which is 0 at most. It may lie inside the window or before it. Each value then becomes its
-`:difference`, `:ratio` or `:percent_change` from that mean. Unless windows are shared, a baseline
-reaches back no further than the end of the previous anchor's window.
+`to`, which is 0 at most, and `min_readings` is at least 1. It may lie inside the window or before
+it. Each value then becomes its `:difference`, `:ratio` or `:percent_change` from that mean. Unless
+windows are shared, a baseline reaches back no further than the end of the previous anchor's window.
+So one that lies beyond other anchors, such as the same week last year, needs `:share`.
 
 The call fails if the window or the baseline is invalid, or if a value is infinite or NaN. Then
 `:not_finite` has the position of the first such reading.
@@ -83,7 +84,10 @@ unit. If that comes to more than `max_bytes`, the call fails with `:too_large`. 
 unless you pass another, as in `max_bytes: 50_000_000`. A call may use about that much before it
 fails, besides what grows with the lists that you pass, so choose a limit that you can spare.
 
-Five million readings and 100,000 anchors with 60 steps each take about a second and 250 MB.
+Five million readings and 100,000 anchors with 60 steps each take about a second and 250 MB, unless
+they share many readings. Under `:share`, each anchor adds up its whole window and baseline afresh,
+at about a billion readings a second. So 20,000 baselines that each reach back to the first of a
+million readings take 8 seconds, and twice as many of both take four times as long.
 
 ## What's proved
 The claims are at the top of `line_up`, and terms.stet defines their terms. No call panics outside
@@ -108,7 +112,7 @@ The claims are at the top of `line_up`, and terms.stet defines their terms. No c
 - An offset's count is the number of used anchors with a value there, and it has a summary exactly
   when that count isn't zero. `summarize` is given each of those values once, and nothing else.
 
-So no zero is ever passed on in place of a missing reading, to a step's mean, a baseline or a summary.
+So no step, baseline or summary is ever given a zero in place of a missing reading.
 
 Two more claims, on `measure_one`, cover the three measures:
 - A value above its baseline never shows as a fall, nor one below it as a rise.
