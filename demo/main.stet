@@ -16,7 +16,7 @@ fn day_number(date: Str) -> Int {
   (Date.parse(date) else panic("not a date: {date}")).day_number()
 }
 
-type NotAFigure { figure: Text }
+data NotAFigure { figure: Text }
 
 fn units_sold(figure: Str) -> F64? {
   if figure == "-" { return none }
