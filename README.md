@@ -91,7 +91,7 @@ million readings take 8 seconds, and twice as many of both take four times as lo
 
 ## What's proved
 The claims are at the top of `line_up`, and terms.stet defines their terms. No call panics outside
-`summarize`, whatever its times and sizes, and these hold for every call that returns or fails:
+`summarize`, unless memory runs out. These hold whenever a call doesn't panic:
 - A call fails exactly when its window or baseline is invalid, a value isn't finite, or its result
   would exceed `max_bytes` as counted above. The failure names something that's really wrong, and
   `:not_finite` names the first such reading.
