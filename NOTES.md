@@ -1,41 +1,42 @@
 # Notes
 
 ## Open questions about the spec
-- **Does "no reading belongs to two anchors" cover baselines?** It's taken to. So under the midpoint
-  rule, and when overlaps are dropped, a baseline reaches back no further than the end of the
-  previous anchor's window. Anchors that are close together may then have too little baseline. So may
-  distant ones: with a baseline of the same week last year, of anchors on days 500, 600 and 700 only
-  the first is used, though they'd share no reading. The alternative is to skip just the readings
-  that another anchor has, or to leave baselines whole.
-- **Should an excluded anchor still cut its neighbor?** It does, since its event still happened. So if
-  it has too little baseline, the readings on its side of the midpoint show up nowhere. The
-  alternative is to give them back to the neighbor, whose window would then show both events.
-- **When two windows overlap, are both dropped?** Both are, since each shows the other's event.
-- **Where is the midpoint if a window reaches further one way than the other?** It's halfway between
-  the anchors, but only the overlap is divided. A reading that one window alone covers stays in it.
-- **What if a step holds several readings?** They're averaged. No total is offered, since a total
-  would count a missing reading as zero.
-- **How large may a result be?** The spec gives no sizes. One of more than 4 GB is refused unless the
-  caller raises `max_bytes`, since running out of memory stops their whole program.
-- **Do many long shared windows or baselines have to be fast?** They're taken not to, so their time
-  grows with anchors times readings. Running totals would avoid that, but the proof of which readings
-  go into each mean would have to be redone or weakened.
+None.
 
 ## Rules that must always hold
 1. A missing reading never counts as zero, whether in a window, a baseline or a summary.
-2. Under the midpoint rule, no reading belongs to two anchors, and none is lost by the cut.
+2. Under `:midpoint` and `:drop`, no reading belongs to two anchors, in their windows or their
+   baselines. None is lost by the midpoint's cut.
 3. Every anchor is either used or listed with its reason for exclusion, exactly once.
 4. A reading shows up at its true distance from its anchor, and nowhere else.
 5. An offset's count is the number of anchors behind its summary, and each of them weighs the same.
 6. A window is measured only against its own baseline, which ends no later than its anchor.
 7. No result is infinite or NaN.
+8. A baseline loses a reading only to another anchor's window or an earlier anchor's baseline.
 
 ## Other rules
-- Overlaps are decided by the anchors' times alone. An anchor that's excluded for want of readings or
-  baseline still cuts or drops its neighbors.
+- Under `:midpoint` and `:drop`, a baseline has every time that it asks for, but for two kinds. One is
+  a time in another anchor's window, unless it's in the part of its own window that this anchor kept.
+  The other is a time outside every window that an earlier anchor's baseline also asks for.
+- Earlier means in time, whatever the order of the list. Of two anchors at the same time neither is
+  earlier, so the one that gets the window under `:midpoint` loses no baseline to the other.
+- A baseline's count and mean, `min_readings` and the reasons for exclusion go by the readings in the
+  times that are left. Each of those readings weighs the same, whichever piece it lies in.
+- A used anchor's baseline lists the spans that it could use, earliest first. None is empty, and no
+  two touch. Under `:share` there's the one whole span.
+- The anchors' times alone decide who has a time. An anchor that's excluded, for any reason, still
+  cuts or drops its neighbors, and holds its window and its baseline against the others. So the
+  readings that it holds show up nowhere.
+- When two windows overlap, `:drop` excludes both, since each shows the other's event.
+- The midpoint is halfway between the anchors, and a tie goes to the later one. Only the overlap is
+  divided, so a reading that one window alone covers stays in it.
 - Windows that only touch don't overlap, and a baseline that overlaps something drops no window.
+- A step's readings are averaged. No total is offered, since it would count a missing reading as zero.
 - A midpoint may fall inside a step. Each anchor then has the mean of the readings on its side.
 - Readings at the same time all count, toward a step's mean and toward `min_readings`.
 - Anchors at the same time are all used under `:share`, and all excluded under `:drop`.
 - If several reasons apply to an anchor, it gets the first in README.md's table.
 - Quartiles and the median interpolate linearly between neighboring values.
+- A result of more than 4 GB is refused, unless the caller raises `max_bytes`.
+- Long shared windows and baselines may take the time that README.md gives. Under `:midpoint` and
+  `:drop`, a baseline that lies behind thousands of other anchors takes about as long as a near one.
