@@ -242,12 +242,9 @@ fn cut_track(
   values = step_means(samples, event.at, span, window)
 
   wanted = baseline else return Track { anchor, span, baseline: none, values }
-  proof baseline_values_agree(
-    call,
-    event.at,
-    Span { from: wanted.from, to: wanted.to }.within(room),
-  )
-  level = baselines.level_for(wanted, samples, event.at, room)
+  pieces = collisions.baseline_spans(Span { from: wanted.from, to: wanted.to }, room)
+  proof baseline_values_agree(call, event.at, pieces)
+  level = baselines.level_for(wanted, samples, event.at, pieces)
   measured = baselines.measure_all(values, wanted.measure, level.mean)
   Track { anchor, span, baseline: level, values: measured }
 }

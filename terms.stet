@@ -45,7 +45,7 @@ spec fn are_apart(a: Track, b: Track, anchors: [Int]) -> Bool {
 }
 
 spec fn draws_on(track: Track, offset: Int) -> Bool {
-  track.span.covers(offset) or (track.baseline is some(level) and level.span.covers(offset))
+  track.span.covers(offset) or (track.baseline is some(level) and spans.cover(level.spans, offset))
 }
 
 spec fn stays_clear(track: Track, anchors: [Int], events: [Event], window: Window) -> Bool {
@@ -54,7 +54,7 @@ spec fn stays_clear(track: Track, anchors: [Int], events: [Event], window: Windo
   every other in events {
     collisions.keeps_clear(event, track.span, other, window)
       and if track.baseline is some(level) {
-        collisions.keeps_clear(event, level.span, other, window)
+        every piece in level.spans { collisions.keeps_clear(event, piece, other, window) }
       }
   }
 }
@@ -127,10 +127,14 @@ spec fn Call.has_right_baseline(self, track: Track) -> Bool {
   at = @anchors.get(track.anchor) else return false
   if @baseline is none { return track.baseline is none }
   level = track.baseline else return false
-  values = @samples.filter(sample => level.span.covers(sample.at - at)).map(sample => sample.value)
-  level.count == values.size
+  values =
+    @samples.filter(sample => spans.cover(level.spans, sample.at - at)).map(sample => sample.value)
+  spans.are_separate(level.spans)
+    and level.count == values.size
     and identical(statistics.mean(values), level.mean)
-    and every offset: Int { level.span.covers(offset) == @looks_back_to(at, offset) }
+    and every offset: Int {
+      spans.cover(level.spans, offset) == @looks_back_to(at, offset)
+    }
 }
 
 spec fn Call.has_right_values(self, track: Track) -> Bool {

@@ -2,6 +2,7 @@
 import ./reasons { Reason, Shortfall }
 import ./series { Sample }
 import ./spans { Span }
+import ./statistics
 
 // The baseline is the mean of the readings at offsets from `from` up to `to`, which is left out. It
 // may lie inside the window or before it. An anchor with fewer than `min_readings` is excluded.
@@ -13,8 +14,8 @@ pub type Measure =
   | percent_change  // 100 * (value - baseline) / baseline
 
 // What one anchor's baseline came to: the offsets that it could use, the number of readings there,
-// and their mean.
-pub data Level { span: Span, count: Size, mean: F64 }
+// and their mean. The spans come earliest first. None is empty, and no two touch.
+pub data Level { spans: List<Span>, count: Size, mean: F64 }
 
 pub fn Baseline.is_valid(self) -> Bool {
   // The claims on `line_up` use this, so it mustn't quietly start to refuse a fair baseline.
@@ -23,24 +24,27 @@ pub fn Baseline.is_valid(self) -> Bool {
   @from < @to <= 0 and @min_readings >= 1
 }
 
-// Works out an anchor's baseline from the samples in its room.
-pub fn level_for(baseline: Baseline, samples: [Sample], anchor: Int, room: Span) -> Level
-    fails Reason {
+// Works out an anchor's baseline from the samples in the pieces that it may use.
+pub fn level_for(
+  baseline: Baseline,
+  samples: [Sample],
+  anchor: Int,
+  take pieces: List<Span>,
+) -> Level fails Reason {
   require baseline.is_valid()
-  proved require series.is_in_order(samples)
-  claim if succeeds { room.from <= result.span.from and result.span.to <= room.to }
+  proved require series.is_in_order(samples) and spans.are_separate(pieces)
+  claim if succeeds { result.spans == old pieces }
 
-  span = Span { from: baseline.from, to: baseline.to }.within(room)
-  earlier = series.around(samples, anchor, span)
+  earlier = series.values_in(samples, anchor, pieces)
   if earlier.size < baseline.min_readings {
     fail :too_little_baseline(Shortfall { found: earlier.size, needed: baseline.min_readings })
   }
 
-  mean = series.level(earlier) else panic("a baseline has at least one reading")
+  mean = statistics.mean(earlier) else panic("a baseline has at least one reading")
 
   // Dividing by a negative baseline would show a rise as a fall.
   if baseline.measure is not :difference and mean <= 0.0 { fail :baseline_not_positive(mean) }
-  Level { span, count: earlier.size, mean }
+  Level { spans: pieces, count: earlier.size, mean }
 }
 
 // Measures each value against the baseline's mean. One that's missing stays missing.

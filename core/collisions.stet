@@ -72,6 +72,14 @@ pub fn room_for(event: Event, events: [Event], window: Window, overlap: Overlap)
   Span { from, to }
 }
 
+// Returns the pieces that an anchor's baseline may use, of the offsets that it asks for.
+pub fn baseline_spans(asked: Span, room: Span) -> List<Span> {
+  claim spans.are_separate(result)
+
+  nearest = asked.within(room)
+  if nearest.from < nearest.to { [nearest] } else { [] }
+}
+
 // Returns a neighbor whose window overlaps the event's. Windows that only touch don't overlap.
 fn overlapping(event: Event, neighbors: Neighbors, window: Window) -> Event? {
   length = i128(window.before) + window.after

@@ -23,6 +23,13 @@ test "searching agrees with looking at every sample" (times: List<Int>, anchor: 
     == samples.filter(sample => span.from <= i128(sample.at) - anchor < span.to)
 }
 
+test "the values in several pieces are listed once each, and those between them aren't" {
+  samples = [4, 5, 6, 8, 8, 9].map(at => Sample { at, value: F64(at) })
+  pieces = [Span { from: -6, to: -4 }, Span { from: -2, to: -1 }]
+  expect values_in(samples, 10, pieces) == [4.0, 5.0, 8.0, 8.0]
+  expect values_in(samples, 10, []).is_empty()
+}
+
 test "no samples have no level" {
   expect level([]) is none
   expect level([Sample { at: 1, value: 2.0 }, Sample { at: 1, value: 5.0 }]) == 3.5

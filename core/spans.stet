@@ -15,6 +15,17 @@ pub fn Span.within(self, other: Span) -> Span {
 
 pub spec fn Span.covers(self, offset: Int) -> Bool { @from <= offset < @to }
 
+pub spec fn cover(pieces: [Span], offset: Int) -> Bool {
+  any piece in pieces { piece.covers(offset) }
+}
+
+// Whether the pieces come earliest first, with none that's empty and no two that touch.
+pub spec fn are_separate(pieces: [Span]) -> Bool {
+  every j, piece in pieces {
+    piece.from < piece.to and every i in 0..j { pieces[i].to < piece.from }
+  }
+}
+
 // A window starts `before` its anchor and ends just short of `after` it. Both are whole numbers of
 // steps, so that every step is as long as the others and one of them starts at the anchor.
 pub data Window { before: Int, after: Int, step: Int }

@@ -19,11 +19,14 @@ proof fn kept_means_agree(call: Call, at: Int, span: Span) {
   }
 }
 
-proof fn baseline_values_agree(call: Call, at: Int, span: Span) {
-  require every offset: Int { span.covers(offset) == call.looks_back_to(at, offset) }
+proof fn baseline_values_agree(call: Call, at: Int, pieces: [Span]) {
+  require every offset: Int {
+    spans.cover(pieces, offset) == call.looks_back_to(at, offset)
+  }
+
   claim identical(
     call.baseline_values(at),
-    call.samples.filter(sample => span.covers(sample.at - at)).map(sample => sample.value),
+    call.samples.filter(sample => spans.cover(pieces, sample.at - at)).map(sample => sample.value),
   )
 }
 

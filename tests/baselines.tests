@@ -22,14 +22,14 @@ test "each window is measured against its own baseline" {
 test "a baseline may end before the window starts" {
   baseline = Baseline { from: -8, to: -5, min_readings: 3, measure: :difference }
   found = line_up(numbered(20), [10], days(1, 1), :share, baseline)
-  expect found.used[0].baseline == Level { span: Span { from: -8, to: -5 }, count: 3, mean: 3.0 }
+  expect found.used[0].baseline == Level { spans: [Span { from: -8, to: -5 }], count: 3, mean: 3.0 }
   expect means(found) == [6.0, 7.0]
 }
 
 test "a baseline reaches as far back as it's asked to, and reports every reading there" {
   found = line_up(numbered(5000), [4000], days(0, 1), each(Overlap.all), last_days(3001, 2))
   expect found.used[0].baseline
-    == Level { span: Span { from: -3001, to: 0 }, count: 3001, mean: 2499.0 }
+    == Level { spans: [Span { from: -3001, to: 0 }], count: 3001, mean: 2499.0 }
   expect means(found) == [1501.0]
 }
 
@@ -38,9 +38,9 @@ test "a long baseline passes a distant window only if windows are shared" {
   found = line_up(numbered(5000), [1000, 4000], days(1, 1), overlap, last_days(4000, 2))
   expect found.used[1].baseline
     == if overlap is :share {
-      Level { span: Span { from: -4000, to: 0 }, count: 4000, mean: 1999.5 }
+      Level { spans: [Span { from: -4000, to: 0 }], count: 4000, mean: 1999.5 }
     } else {
-      Level { span: Span { from: -2999, to: 0 }, count: 2999, mean: 2500.0 }
+      Level { spans: [Span { from: -2999, to: 0 }], count: 2999, mean: 2500.0 }
     }
 }
 
@@ -61,8 +61,8 @@ test "a missing reading neither lowers a baseline nor counts toward it" {
 test "a baseline stops at the previous window, unless windows are shared" {
   overlap = each(Overlap.all)
   found = line_up(numbered(20), [4, 10], days(2, 2), overlap, last_days(8, 1))
-  expect found.used[1].baseline?.span
-    == Span { from: if overlap is :share { -8 } else { -4 }, to: 0 }
+  expect found.used[1].baseline?.spans
+    == [Span { from: if overlap is :share { -8 } else { -4 }, to: 0 }]
 }
 
 test "a midpoint can leave too little baseline, and the excluded anchor still cuts its neighbor" {

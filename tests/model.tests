@@ -170,9 +170,12 @@ test "a track reports the spans and the baseline that the model gives it" (case:
   model = case.model()
   for track in model.run().used {
     at = model.anchors[track.anchor]
+    pieces = track.baseline?.spans else []
+    expect pieces.all(piece => piece.from < piece.to)
+    expect every k in 1..pieces.size { pieces[k - 1].to < pieces[k].from }
     for offset in -15..15 {
       expect (track.span.from <= offset < track.span.to) == model.owns(track.anchor, at + offset)
-      expect (track.baseline is some(level) and level.span.from <= offset < level.span.to)
+      expect pieces.any(piece => piece.from <= offset < piece.to)
         == model.is_in_baseline(track.anchor, at + offset)
     }
 
