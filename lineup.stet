@@ -144,8 +144,8 @@ pub fn line_up(
     every track in result.used { call.has_right_span(track) }
   }
 
-  // A baseline has all the offsets that were asked for, except any that an earlier window rules
-  // out. Its count and its mean are those of the readings there that aren't missing.
+  // A baseline has all the offsets that were asked for, except those that go to another anchor, in
+  // separate pieces. Its count and its mean are those of the readings there that aren't missing.
   claim if succeeds {
     every track in result.used { call.has_right_baseline(track) }
   }
@@ -242,7 +242,8 @@ fn cut_track(
   values = step_means(samples, event.at, span, window)
 
   wanted = baseline else return Track { anchor, span, baseline: none, values }
-  pieces = collisions.baseline_spans(Span { from: wanted.from, to: wanted.to }, room)
+  asked = Span { from: wanted.from, to: wanted.to }
+  pieces = collisions.baseline_spans(asked, event.at, room, events, window, overlap)
   proof baseline_values_agree(call, event.at, pieces)
   level = baselines.level_for(wanted, samples, event.at, pieces)
   measured = baselines.measure_all(values, wanted.measure, level.mean)

@@ -51,12 +51,7 @@ spec fn draws_on(track: Track, offset: Int) -> Bool {
 spec fn stays_clear(track: Track, anchors: [Int], events: [Event], window: Window) -> Bool {
   at = anchors.get(track.anchor) else return false
   event = Event { anchor: track.anchor, at }
-  every other in events {
-    collisions.keeps_clear(event, track.span, other, window)
-      and if track.baseline is some(level) {
-        every piece in level.spans { collisions.keeps_clear(event, piece, other, window) }
-      }
-  }
+  every other in events { collisions.keeps_clear(event, track.span, other, window) }
 }
 
 spec fn are_steps(offsets: [Offset], window: Window) -> Bool {
@@ -108,14 +103,18 @@ spec fn Call.keeps(self, at: Int, offset: Int) -> Bool {
       or every rival in @anchors { not collisions.wins(rival, at, at + offset, @window) })
 }
 
+spec fn Call.asks_for(self, offset: Int) -> Bool {
+  @baseline is some(asked) and asked.from <= offset < asked.to
+}
+
 // Whether an offset is in the baseline of the anchor at `at`. Unless windows are shared, it has to
-// be one that the anchor keeps, or come after the end of every earlier anchor's window.
+// be one that the anchor keeps, or be outside every window and asked for by no earlier anchor.
 spec fn Call.looks_back_to(self, at: Int, offset: Int) -> Bool {
-  @baseline is some(asked)
-    and asked.from <= offset < asked.to
-    and (@overlap is :share
-      or @keeps(at, offset)
-      or every other in @anchors { other >= at or at + offset >= other + @window.after })
+  @asks_for(offset)
+    and (@overlap is :share or @keeps(at, offset) or every other in @anchors {
+      not @window.reaches(at + offset - other)
+        and not (other < at and @asks_for(at + offset - other))
+    })
 }
 
 spec fn Call.has_right_span(self, track: Track) -> Bool {

@@ -1,5 +1,6 @@
-// The rules for windows that overlap. They look only at the anchors' times, so an anchor that's
-// later excluded still limits its neighbors. Its event happened, whatever was recorded around it.
+// The rules for windows and baselines that overlap. They look only at the anchors' times, so an
+// anchor that's later excluded still limits the others. Its event happened, whatever was recorded
+// around it.
 import ./reasons { Reason }
 import ./spans { Span, Window }
 import ./timeline { Event, Neighbors }
@@ -9,7 +10,7 @@ pub type Overlap =
   | midpoint  // A reading in several windows goes to the nearest anchor, or the later one in a tie.
   | drop      // Every window that overlaps another is excluded.
 
-// Returns the offsets from which an anchor may take readings.
+// Returns the unbroken stretch of offsets around an anchor from which it may take readings.
 pub fn room_for(event: Event, events: [Event], window: Window, overlap: Overlap) -> Span
     fails Reason {
   require window.is_valid()
@@ -73,11 +74,48 @@ pub fn room_for(event: Event, events: [Event], window: Window, overlap: Overlap)
 }
 
 // Returns the pieces that an anchor's baseline may use, of the offsets that it asks for.
-pub fn baseline_spans(asked: Span, room: Span) -> List<Span> {
-  claim spans.are_separate(result)
+pub fn baseline_spans(
+  asked: Span,
+  at: Int,
+  room: Span,
+  events: [Event],
+  window: Window,
+  overlap: Overlap,
+) -> List<Span> {
+  require window.is_valid()
+  proved require timeline.is_in_order(events)
 
+  var pieces = List<Span>()
+  if overlap is not :share { pieces = gaps_behind(asked, at, events, window) }
   nearest = asked.within(room)
-  if nearest.from < nearest.to { [nearest] } else { [] }
+  if nearest.from < nearest.to { pieces.push(nearest) }
+  pieces
+}
+
+// Returns the asked offsets that lie before the previous anchor's window, and that no earlier
+// anchor has in its window or asks for in its baseline.
+fn gaps_behind(asked: Span, at: Int, events: [Event], window: Window) -> List<Span> {
+  require window.is_valid()
+  proved require timeline.is_in_order(events)
+
+  earlier = events[..events.partition_point(other => other.at < at)]
+  previous = earlier.last() else return []
+
+  // Every anchor asks for the same offsets, so of the earlier baselines the previous one ends last.
+  var from = max(i128(asked.from), i128(previous.at) - at + asked.to)
+
+  // Windows are equally long too, so of those that have begun by then, only the last one matters.
+  // Starting there means that all the anchors together pass each window about once.
+  begun = earlier.partition_point(other => i128(other.at) - at - window.before <= from)
+  var gaps = List<Span>()
+  for other in earlier[max(begun - 1, 0)..] {
+    if from >= asked.to { break }
+    to = min(i128(other.at) - at - window.before, asked.to)
+    if from < to { gaps.push(Span { from: Int(from), to: Int(to) }) }
+    from = max(from, i128(other.at) - at + window.after)
+  }
+
+  gaps
 }
 
 // Returns a neighbor whose window overlaps the event's. Windows that only touch don't overlap.

@@ -58,7 +58,7 @@ test "a missing reading neither lowers a baseline nor counts toward it" {
     == :too_little_baseline(Shortfall { found: 2, needed: 3 })
 }
 
-test "a baseline stops at the previous window, unless windows are shared" {
+test "a baseline that reaches its own window stops at the previous one, unless windows are shared" {
   overlap = each(Overlap.all)
   found = line_up(numbered(20), [4, 10], days(2, 2), overlap, last_days(8, 1))
   expect found.used[1].baseline?.spans

@@ -18,6 +18,7 @@ data Case {
   step: Few,
   overlap: Overlap,
   baseline: (Few, Reach, Few, Measure)?,
+  further_back: Reach?,
 } where step > 0 and steps_before + steps_after > 0
 
 data Model {
@@ -38,7 +39,8 @@ fn Case.model(self) -> Model {
     window: Window { before: @steps_before * @step, after: @steps_after * @step, step: @step },
     overlap: @overlap,
     baseline: @baseline.map(((gap, length, needed, measure)) => {
-      Baseline { from: -gap - length - 1, to: -gap, min_readings: needed + 1, measure }
+      to = -gap - (@further_back else 0)
+      Baseline { from: to - length - 1, to, min_readings: needed + 1, measure }
     }),
   }
 }
@@ -59,11 +61,18 @@ fn Model.collide(self, anchor: Int, other: Int) -> Bool {
   anchor != other and any time in -10..35 { @reaches(anchor, time) and @reaches(other, time) }
 }
 
-// A baseline can't use a time unless every earlier anchor's window is over by then.
-fn Model.is_clear(self, anchor: Int, time: Int) -> Bool {
-  @overlap is :share or every other, at in @anchors {
-    at >= @anchors[anchor] or every later in time..35 { not @owns(other, later) }
-  }
+fn Model.asks_for(self, anchor: Int, time: Int) -> Bool {
+  @baseline is some(baseline) and baseline.from <= time - @anchors[anchor] < baseline.to
+}
+
+// The two kinds of time that a baseline does without, unless windows are shared.
+fn Model.is_skipped(self, anchor: Int, time: Int) -> Bool {
+  count = @anchors.size
+  is_in_other_window = count.any_below(other => other != anchor and @reaches(other, time))
+  is_in_any_window = count.any_below(other => @reaches(other, time))
+  is_asked_earlier =
+    count.any_below(other => @anchors[other] < @anchors[anchor] and @asks_for(other, time))
+  (is_in_other_window and not @owns(anchor, time)) or (not is_in_any_window and is_asked_earlier)
 }
 
 fn Model.values_where(self, is_wanted: fn(Int) -> Bool) -> List<F64> {
@@ -71,9 +80,7 @@ fn Model.values_where(self, is_wanted: fn(Int) -> Bool) -> List<F64> {
 }
 
 fn Model.is_in_baseline(self, anchor: Int, time: Int) -> Bool {
-  @baseline is some(baseline)
-    and baseline.from <= time - @anchors[anchor] < baseline.to
-    and @is_clear(anchor, time)
+  @asks_for(anchor, time) and (@overlap is :share or not @is_skipped(anchor, time))
 }
 
 fn average(values: [F64]) -> F64? {
@@ -166,14 +173,13 @@ test "it agrees with the model" (case: Case) {
   }
 }
 
-test "a track reports the spans and the baseline that the model gives it" (case: Case) {
-  model = case.model()
+fn expect_spans_to_agree(model: Model) {
   for track in model.run().used {
     at = model.anchors[track.anchor]
     pieces = track.baseline?.spans else []
     expect pieces.all(piece => piece.from < piece.to)
     expect every k in 1..pieces.size { pieces[k - 1].to < pieces[k].from }
-    for offset in -15..15 {
+    for offset in -25..15 {
       expect (track.span.from <= offset < track.span.to) == model.owns(track.anchor, at + offset)
       expect pieces.any(piece => piece.from <= offset < piece.to)
         == model.is_in_baseline(track.anchor, at + offset)
@@ -182,6 +188,28 @@ test "a track reports the spans and the baseline that the model gives it" (case:
     earlier = model.values_where(time => model.is_in_baseline(track.anchor, time))
     expect (track.baseline?.count else 0) == earlier.size
     expect is_close(track.baseline?.mean, average(earlier))
+  }
+}
+
+test "a track reports the spans and the baseline that the model gives it" (case: Case) {
+  expect_spans_to_agree(case.model())
+}
+
+// Generated cases seldom break a baseline into several pieces, and many of these do.
+test "distant baselines agree with the model, wherever the windows in their way fall" {
+  overlap = each(Overlap.midpoint, Overlap.drop)
+  (before, after) = each((0, 1), (1, 0), (1, 1), (1, 2))
+  (from, to) = each((-20, -8), (-16, -12), (-12, -2), (-12, -1))
+  readings = List.filled_by(25, at => Reading { at, value: F64(at * at) })
+  window = Window { before, after, step: 1 }
+  baseline = Baseline { from, to, min_readings: 1, measure: :difference }
+  for chosen in 0..256 {
+    var anchors = List<Int>()
+    for k, at in [22, 2, 4, 4, 5, 8, 11, 19] {
+      if ((chosen >> k) & 1) == 1 { anchors.push(at) }
+    }
+
+    expect_spans_to_agree(Model { readings, anchors, window, overlap, baseline })
   }
 }
 
