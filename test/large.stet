@@ -1,5 +1,5 @@
 // Lines up ten years of readings, one a minute, around 100,000 anchors. Both come newest first.
-import lineup { Baseline, Overlap, Reading, Window }
+import lineup { Baseline, Level, Overlap, Reading, Span, Window }
 
 const minutes = 5_256_000
 const anchor_count = 100_000
@@ -12,6 +12,24 @@ fn main() {
   })
 
   anchors = List.filled_by(anchor_count, k => (anchor_count - k) * 50)
+  near = time_of(() => check_near_baselines(readings, anchors))
+  for overlap in [Overlap.midpoint, Overlap.drop] {
+    // This takes less than `near`, and many times more if each baseline visits every earlier
+    // window.
+    distant = time_of(() => check_distant_baselines(readings, anchors, overlap))
+    if distant > near * 5 {
+      panic("{overlap} took {distant}, and near baselines took {near}")
+    }
+  }
+}
+
+fn time_of<E>(work: fn() fails E) -> Duration {
+  start = Clock.monotonic()
+  work()
+  Clock.monotonic() - start
+}
+
+fn check_near_baselines(readings: [Reading], anchors: [Int]) {
   window = Window { before: 30, after: 30, step: 1 }
   baseline = Baseline { from: -20, to: 0, min_readings: 20, measure: :percent_change }
   for overlap in Overlap.all {
@@ -29,6 +47,29 @@ fn main() {
       if offset.count != count or (count > 0 and offset.summary?.mean != rise) {
         panic("{overlap} is wrong at offset {offset.offset}")
       }
+    }
+  }
+}
+
+// Each baseline asks for all of history up to 5,000 anchors ago. It's left with the 30 minutes
+// between the two windows there, since earlier baselines ask for the rest.
+fn check_distant_baselines(readings: [Reading], anchors: [Int], overlap: Overlap) {
+  window = Window { before: 10, after: 10, step: 1 }
+  baseline = Baseline {
+    from: Int.min_value(),
+    to: -250_000,
+    min_readings: 30,
+    measure: :difference,
+  }
+
+  found = lineup.line_up(readings, anchors, window, overlap, baseline)
+  if found.used.size != anchor_count - 5000 { panic("{overlap} used {found.used.size} anchors") }
+
+  // The earliest of those has the minutes before the first window instead.
+  for track in found.used[..found.used.size - 1] {
+    if track.baseline
+        != Level { spans: [Span { from: -250_040, to: -250_010 }], count: 30, mean: 10.0 } {
+      panic("{overlap} has the wrong baseline for anchor {track.anchor}")
     }
   }
 }
