@@ -84,6 +84,15 @@ pub fn baseline_spans(
 ) -> List<Span> {
   require window.is_valid()
   proved require timeline.is_in_order(events)
+  proved require overlap is :share
+    or every other in events { other.at >= at or at + room.from > other.at - window.before }
+  claim spans.are_separate(result)
+  claim every offset: Int {
+    spans.cover(result, offset)
+      == (asked.covers(offset)
+        and (room.covers(offset)
+          or (overlap is not :share and is_in_gap(offset, asked, at, events, window))))
+  }
 
   var pieces = List<Span>()
   if overlap is not :share { pieces = gaps_behind(asked, at, events, window) }
@@ -97,6 +106,15 @@ pub fn baseline_spans(
 fn gaps_behind(asked: Span, at: Int, events: [Event], window: Window) -> List<Span> {
   require window.is_valid()
   proved require timeline.is_in_order(events)
+  claim spans.are_separate(result)
+  claim every offset: Int {
+    spans.cover(result, offset)
+      == (asked.covers(offset) and is_in_gap(offset, asked, at, events, window))
+  }
+
+  claim every gap in result {
+    any other in events { other.at < at and at + gap.to <= other.at - window.before }
+  }
 
   earlier = events[..events.partition_point(other => other.at < at)]
   previous = earlier.last() else return []
@@ -108,7 +126,21 @@ fn gaps_behind(asked: Span, at: Int, events: [Event], window: Window) -> List<Sp
   // Starting there means that all the anchors together pass each window about once.
   begun = earlier.partition_point(other => i128(other.at) - at - window.before <= from)
   var gaps = List<Span>()
-  for other in earlier[max(begun - 1, 0)..] {
+  first = max(begun - 1, 0)
+  for k in first..earlier.size {
+    invariant from >= asked.from and from >= previous.at - at + asked.to
+    invariant from == max(
+      max(asked.from, previous.at - at + asked.to),
+      if k > first { earlier[k - 1].at - at + window.after } else { asked.from },
+    )
+    invariant spans.are_separate(gaps)
+    invariant every gap in gaps { gap.to < from and at + gap.to <= previous.at - window.before }
+    invariant every offset: Int {
+      spans.cover(gaps, offset)
+        == (offset < from and asked.covers(offset) and is_in_gap(offset, asked, at, events, window))
+    }
+
+    other = earlier[k]
     if from >= asked.to { break }
     to = min(i128(other.at) - at - window.before, asked.to)
     if from < to { gaps.push(Span { from: Int(from), to: Int(to) }) }
@@ -153,6 +185,16 @@ pub spec fn wins(rival: Int, at: Int, time: Int, window: Window) -> Bool {
   window.reaches(time - rival)
     and (distance(rival, time) < distance(at, time)
       or (distance(rival, time) == distance(at, time) and rival > at))
+}
+
+// Whether an offset from the anchor at `at` comes before some earlier anchor's window, is in none
+// of those windows, and is past the end of every earlier baseline.
+pub spec fn is_in_gap(offset: Int, asked: Span, at: Int, events: [Event], window: Window) -> Bool {
+  (any other in events { other.at < at and at + offset < other.at - window.before })
+    and every other in events {
+      other.at >= at
+        or (not window.reaches(at + offset - other.at) and at + offset >= other.at + asked.to)
+    }
 }
 
 pub spec fn distance(a: Int, b: Int) -> Int { max(a - b, b - a) }

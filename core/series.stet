@@ -45,7 +45,15 @@ pub fn values_in(samples: [Sample], anchor: Int, pieces: [Span]) -> List<F64> {
   )
 
   var values = List<F64>()
-  for piece in pieces {
+  for k, piece in pieces {
+    invariant identical(
+      values,
+      samples
+        .filter(sample => spans.cover(pieces[..k], sample.at - anchor))
+        .map(sample => sample.value),
+    )
+
+    proof next_piece_follows(samples, anchor, pieces, k)
     more = around(samples, anchor, piece).map(sample => sample.value)
 
     // The first piece is moved in. Copying it would make long shared baselines 40% slower.
@@ -72,4 +80,21 @@ pub spec fn stands_for(samples: [Sample], readings: [Reading]) -> Bool {
     and every reading in readings {
       reading.value is none or any sample in samples { sample.at == reading.at }
     }
+}
+
+// The samples in a piece all come after those in the pieces before it.
+proof fn next_piece_follows(samples: [Sample], anchor: Int, pieces: [Span], k: Int) {
+  require is_in_order(samples) and spans.are_separate(pieces) and 0 <= k < pieces.size
+  claim identical(
+    samples.filter(sample => spans.cover(pieces[..k + 1], sample.at - anchor)),
+    samples.filter(sample => spans.cover(pieces[..k], sample.at - anchor))
+      + samples.filter(sample => pieces[k].covers(sample.at - anchor)),
+  )
+
+  last = samples.last() else return
+  rest = samples[..samples.size - 1]
+  next_piece_follows(rest, anchor, pieces, k)
+  if spans.cover(pieces[..k], last.at - anchor) {
+    filter_none(rest, sample => pieces[k].covers(sample.at - anchor))
+  }
 }
