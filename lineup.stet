@@ -150,6 +150,16 @@ pub fn line_up(
     every track in result.used { call.has_right_baseline(track) }
   }
 
+  // A baseline loses a time only to another anchor's window or an earlier anchor's baseline.
+  claim if succeeds {
+    every track in result.used { call.loses_only_to_others(track) }
+  }
+
+  // A baseline that reaches its own window goes back just to the end of the previous one.
+  claim if succeeds and baseline is some(asked) and asked.to >= -window.before {
+    every track in result.used { call.stops_at_previous_window(track) }
+  }
+
   // Unless overlaps are dropped, no reading in any anchor's window goes to nobody.
   claim if succeeds and overlap is not :drop {
     every sample in call.samples { call.accounts_for(sample.at, result.used, result.excluded) }

@@ -136,6 +136,32 @@ spec fn Call.has_right_baseline(self, track: Track) -> Bool {
     }
 }
 
+// If an anchor's baseline does without a time that it asks for, then another anchor's window
+// reaches that time, or an earlier anchor asks for it too. This doesn't depend on where cuts fall.
+spec fn Call.loses_only_to_others(self, track: Track) -> Bool {
+  at = @anchors.get(track.anchor) else return false
+  every offset: Int {
+    not @asks_for(offset)
+      or (track.baseline is some(level) and spans.cover(level.spans, offset))
+      or (@overlap is not :share and any anchor, other in @anchors {
+        (anchor != track.anchor and @window.reaches(at + offset - other))
+          or (other < at and @asks_for(at + offset - other))
+      })
+  }
+}
+
+spec fn Call.stops_at_previous_window(self, track: Track) -> Bool {
+  at = @anchors.get(track.anchor) else return false
+  level = track.baseline else return false
+  every offset: Int {
+    spans.cover(level.spans, offset)
+      == (@asks_for(offset)
+        and (@overlap is :share
+          or @keeps(at, offset)
+          or every other in @anchors { other >= at or at + offset >= other + @window.after }))
+  }
+}
+
 spec fn Call.has_right_values(self, track: Track) -> Bool {
   at = @anchors.get(track.anchor) else return false
   every k, value in track.values {
