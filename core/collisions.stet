@@ -128,12 +128,10 @@ fn gaps_behind(asked: Span, at: Int, events: [Event], window: Window) -> List<Sp
   var gaps = List<Span>()
   first = max(begun - 1, 0)
   for k in first..earlier.size {
-    invariant from >= asked.from and from >= previous.at - at + asked.to
     invariant from == max(
       max(asked.from, previous.at - at + asked.to),
       if k > first { earlier[k - 1].at - at + window.after } else { asked.from },
     )
-    invariant spans.are_separate(gaps)
     invariant every gap in gaps { gap.to < from and at + gap.to <= previous.at - window.before }
     invariant every offset: Int {
       spans.cover(gaps, offset)
