@@ -56,9 +56,16 @@ their mean is the anchor's value there. For daily totals, add up each day's sale
 
 **The baseline** is optional. It's the mean of the readings at offsets from `from` up to just short of
 `to`, which is 0 at most, and `min_readings` is at least 1. It may lie inside the window or before
-it. Each value then becomes its `:difference`, `:ratio` or `:percent_change` from that mean. Unless
-windows are shared, a baseline reaches back no further than the end of the previous anchor's window.
-So one that lies beyond other anchors, such as the same week last year, needs `:share`.
+it. Each value then becomes its `:difference`, `:ratio` or `:percent_change` from that mean.
+
+A baseline may lie beyond other anchors, as the same week last year does. Under `:share` it's whole.
+Under `:midpoint` and `:drop` it has every time that it asks for, but for two kinds:
+1. A time in another anchor's window, unless it's in the part of its own window that this anchor kept.
+2. A time outside every window that an earlier anchor's baseline also asks for. Earlier means in time,
+   whatever the order of your list.
+
+The anchors' times alone decide this, so an excluded anchor still holds its window and its baseline.
+The mean and `min_readings` go by the readings that are left, and each of them weighs the same.
 
 The call fails if the window or the baseline is invalid, or if a value is infinite or NaN. Then
 `:not_finite` has the position of the first such reading.
@@ -67,6 +74,8 @@ The call fails if the window or the baseline is invalid, or if a value is infini
 - `offsets` has each step's `offset`, the `count` of anchors with a value there, and a `summary` of
   those values: the mean, median, quartiles, minimum and maximum. With no values, it's `none`.
 - `used` has each anchor's own `values`, the `span` of its window that it kept, and its `baseline`.
+  That has the `count` and `mean` of its readings, and the `spans` of offsets that it could use. They
+  come earliest first, none is empty, and no two touch. Under `:share` there's the one whole span.
 - `excluded` has each other anchor and its `reason`. Anchors are named by their positions in your list.
 
 | Reason | When |
@@ -85,9 +94,11 @@ unless you pass another, as in `max_bytes: 50_000_000`. A call may use about tha
 fails, besides what grows with the lists that you pass, so choose a limit that you can spare.
 
 Five million readings and 100,000 anchors with 60 steps each take about a second and 250 MB, unless
-they share many readings. Under `:share`, each anchor adds up its whole window and baseline afresh,
-at about a billion readings a second. So 20,000 baselines that each reach back to the first of a
-million readings take 8 seconds, and twice as many of both take four times as long.
+they share many readings. That holds even if each baseline lies behind thousands of other anchors.
+
+Under `:share`, each anchor adds up its whole window and baseline afresh, at about a billion readings
+a second. So 20,000 baselines that each reach back to the first of a million readings take 8 seconds,
+and twice as many of both take four times as long.
 
 ## What's proved
 The claims are at the top of `line_up`, and terms.stet defines their terms. No call panics outside
@@ -102,8 +113,12 @@ The claims are at the top of `line_up`, and terms.stet defines their terms. No c
   to another anchor by that rule.
 - Under `:share` and `:midpoint`, no reading in any window is lost. It's in a used anchor's span, or
   in the window of an anchor that was excluded over its baseline or for overflow.
-- A baseline's span is all that was asked for, back to the end of the previous window unless windows
-  are shared. Its count and its mean come from exactly the readings there that aren't missing.
+- A baseline's spans cover exactly what was asked for, less the two kinds of time above unless windows
+  are shared. They come earliest first, none is empty, and no two touch. Its count and its mean come
+  from exactly the readings there that aren't missing.
+- A used anchor's baseline loses a time only to another anchor's window or an earlier anchor's
+  baseline. One that reaches the start of its own window, or into it, goes back no further than the
+  end of the previous window, unless windows are shared.
 - Under `:midpoint` and `:drop`, no time is in the spans of two used anchors, counting both their
   windows and their baselines.
 - The offsets are the window's steps. An anchor's value at one is the mean of exactly the readings
@@ -128,6 +143,7 @@ those do with them. So these are only tested:
 - That means and summaries are finite, and that the order of the readings doesn't change them.
 - That `summarize` never panics, as it would if a mean were NaN.
 - The wording of reasons and failures.
+- That distant baselines take no more than a few times as long as near ones, at the size above.
 
 The tests use examples, and compare generated cases with a slow model. They also move those cases to
 the ends of time, and stretch them to very long windows and baselines.
