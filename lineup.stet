@@ -256,7 +256,12 @@ fn cut_track(
   pieces = collisions.baseline_spans(asked, event.at, room, events, window, overlap)
   proof baseline_values_agree(call, event.at, pieces)
   level = baselines.level_for(wanted, samples, event.at, pieces)
+
+  // Without these steps, finding the anchor's reason or showing that it has none takes a long
+  // search.
+  prove identical(statistics.mean(call.baseline_values(event.at)), level.mean)
   measured = baselines.measure_all(values, wanted.measure, level.mean)
+  prove not call.applies(:overflow, anchor)
   Track { anchor, span, baseline: level, values: measured }
 }
 
