@@ -143,7 +143,7 @@ those do with them. So these are only tested:
 - That means and summaries are finite, and that the order of the readings doesn't change them.
 - That `summarize` never panics, as it would if a mean were NaN.
 - The wording of reasons and failures.
-- That distant baselines take no more than a few times as long as near ones, at the size above.
+- That near and distant baselines stay fast under `:midpoint` and `:drop`, at the size above.
 
 The tests use examples, and compare generated cases with a slow model. They also move those cases to
 the ends of time, and stretch them to very long windows and baselines.

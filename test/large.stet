@@ -12,13 +12,15 @@ fn main() {
   })
 
   anchors = List.filled_by(anchor_count, k => (anchor_count - k) * 50)
-  near = time_of(() => check_near_baselines(readings, anchors))
+
+  // The other rules take less time than sharing, and many times more if each baseline visits every
+  // earlier window.
+  limit = time_of(() => check_near_baselines(readings, anchors, :share)) * 10
   for overlap in [Overlap.midpoint, Overlap.drop] {
-    // This takes less than `near`, and many times more if each baseline visits every earlier
-    // window.
+    near = time_of(() => check_near_baselines(readings, anchors, overlap))
     distant = time_of(() => check_distant_baselines(readings, anchors, overlap))
-    if distant > near * 5 {
-      panic("{overlap} took {distant}, and near baselines took {near}")
+    if near > limit or distant > limit {
+      panic("{overlap} took {near} and {distant}, against a limit of {limit}")
     }
   }
 }
@@ -29,24 +31,22 @@ fn time_of<E>(work: fn() fails E) -> Duration {
   Clock.monotonic() - start
 }
 
-fn check_near_baselines(readings: [Reading], anchors: [Int]) {
+fn check_near_baselines(readings: [Reading], anchors: [Int], overlap: Overlap) {
   window = Window { before: 30, after: 30, step: 1 }
   baseline = Baseline { from: -20, to: 0, min_readings: 20, measure: :percent_change }
-  for overlap in Overlap.all {
-    found = lineup.line_up(readings, anchors, window, overlap, baseline)
-    if found.used.size + found.excluded.size != anchor_count { panic("{overlap} lost an anchor") }
+  found = lineup.line_up(readings, anchors, window, overlap, baseline)
+  if found.used.size + found.excluded.size != anchor_count { panic("{overlap} lost an anchor") }
 
-    for offset in found.offsets {
-      count = match overlap {
-        :share => anchor_count
-        :midpoint => if -25 <= offset.offset < 25 { anchor_count } else { 1 }
-        :drop => 0
-      }
+  for offset in found.offsets {
+    count = match overlap {
+      :share => anchor_count
+      :midpoint => if -25 <= offset.offset < 25 { anchor_count } else { 1 }
+      :drop => 0
+    }
 
-      rise = if 0 <= offset.offset < 10 { 50.0 } else { 0.0 }
-      if offset.count != count or (count > 0 and offset.summary?.mean != rise) {
-        panic("{overlap} is wrong at offset {offset.offset}")
-      }
+    rise = if 0 <= offset.offset < 10 { 50.0 } else { 0.0 }
+    if offset.count != count or (count > 0 and offset.summary?.mean != rise) {
+      panic("{overlap} is wrong at offset {offset.offset}")
     }
   }
 }
