@@ -4,7 +4,8 @@
 None.
 
 ## Rules that must always hold
-1. A missing reading never counts as zero, whether in a window, a baseline or a summary.
+1. A missing reading never counts as zero, whether in a window, a baseline or a summary. Nor does a
+   value that couldn't be measured.
 2. Under `:midpoint` and `:drop`, no reading belongs to two anchors, in their windows or their
    baselines. None is lost by the midpoint's cut.
 3. Every anchor is either used or listed with its reason for exclusion, exactly once.
@@ -13,6 +14,8 @@ None.
 6. A window is measured only against its own baseline, which ends no later than its anchor.
 7. No result is infinite or NaN.
 8. A baseline loses a reading only to another anchor's window or an earlier anchor's baseline.
+9. With a cycle, a value is measured only against its own baseline's readings at its own place, and
+   against all of them.
 
 ## Other rules
 - Under `:midpoint` and `:drop`, a baseline has every time that it asks for, but for two kinds. One is
@@ -24,6 +27,17 @@ None.
   times that are left. Each of those readings weighs the same, whichever piece it lies in.
 - A used anchor's baseline lists the spans that it could use, earliest first. None is empty, and no
   two touch. Under `:share` there's the one whole span.
+- A cycle's length is a positive multiple of the step, and its `min_readings` is at least 1. An
+  invalid cycle is refused after an invalid window or baseline, and before anything else.
+- Steps are counted from the anchor, both ways. Two have the same place if they're a whole number of
+  cycles apart, and a reading has the place of its step. Each reading at a place weighs the same.
+- A place can't be used if it has fewer readings than the cycle's `min_readings`, or if a ratio or a
+  percent change would divide by a mean of zero or less. Its steps have no value, and so can't
+  overflow. The anchor's other values stand.
+- With a cycle, no anchor is excluded for a baseline that isn't positive. One whose window has
+  readings, but none at a place that can be used, is excluded for no matching baseline.
+- With a cycle, a used anchor's baseline gives the count and the mean at each offset's place, whether
+  or not the step has a value, and even if a midpoint cut it off. A count of 0 has no mean.
 - The anchors' times alone decide who has a time. An anchor that's excluded, for any reason, still
   cuts or drops its neighbors, and holds its window and its baseline against the others. So the
   readings that it holds show up nowhere.
@@ -37,6 +51,9 @@ None.
 - Anchors at the same time are all used under `:share`, and all excluded under `:drop`.
 - If several reasons apply to an anchor, it gets the first in README.md's table.
 - Quartiles and the median interpolate linearly between neighboring values.
-- A result of more than 4 GB is refused, unless the caller raises `max_bytes`.
+- A result of more than 4 GB is refused, unless the caller raises `max_bytes`. With a cycle, each
+  step counts 48 bytes for each used anchor, in place of 16.
 - Long shared windows and baselines may take the time that README.md gives. Under `:midpoint` and
   `:drop`, a baseline that lies behind thousands of other anchors takes about as long as a near one.
+- A very long cycle costs no more time or memory than a short one, and a baseline isn't gone through
+  again for each step.
