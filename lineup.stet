@@ -8,6 +8,7 @@ pub module
 
 import ./core/baselines
 import ./core/collisions
+import ./core/cycles
 import ./core/reasons
 import ./core/series { Sample }
 import ./core/spans
@@ -17,9 +18,11 @@ import ./core/timeline { Event }
 part terms, proofs/lemmas
 
 pub type Baseline = baselines.Baseline
+pub type Cycle = cycles.Cycle
 pub type Level = baselines.Level
 pub type Measure = baselines.Measure
 pub type Overlap = collisions.Overlap
+pub type Place = cycles.Place
 pub type Reading = series.Reading
 pub type Reason = reasons.Reason
 pub type Shortfall = reasons.Shortfall
@@ -40,13 +43,13 @@ pub data Track {
   anchor: Size,        // The anchor's position in the list that was given.
   span: Span,          // The part of the window that it kept, which is all of it unless it was cut.
   baseline: Level?,    // What its values were measured against, if a baseline was asked for.
-  values: List<F64?>,  // One for each of the Lineup's offsets, and none where there's no reading.
+  values: List<F64?>,  // One for each of the Lineup's offsets, and none where nothing was measured.
 }
 
 pub data Exclusion { anchor: Size, reason: Reason }
 
 // Why a whole call was refused. `not_finite` has the position of the first such reading.
-pub type Problem = invalid_window | invalid_baseline | not_finite(Size) | too_large
+pub type Problem = invalid_window | invalid_baseline | invalid_cycle | not_finite(Size) | too_large
 
 Problem is Shown {
   fn text(self) -> Text {
@@ -54,6 +57,7 @@ Problem is Shown {
       :invalid_window =>
         "a window must be one or more whole steps, with its anchor on a step's edge"
       :invalid_baseline => "a baseline needs from < to <= 0 and min_readings >= 1"
+      :invalid_cycle => "a cycle must be one or more whole steps long, with min_readings >= 1"
       :not_finite(index) => "reading {index} is infinite or NaN; use none for a missing value"
       :too_large => "the result would exceed max_bytes; use a longer step, or raise that limit"
     }
@@ -174,6 +178,8 @@ pub fn line_up(
 
   if not window.is_valid() { fail :invalid_window }
   if baseline is some(given) and not given.is_valid() { fail :invalid_baseline }
+  cycle = baseline?.cycle
+  if cycle is some(given) and not given.is_valid_for(window) { fail :invalid_cycle }
   if readings.find_where(is_not_finite) is some(index) { fail :not_finite(index) }
 
   // Running out of memory would stop the caller's whole program.
@@ -255,12 +261,17 @@ fn cut_track(
   asked = Span { from: wanted.from, to: wanted.to }
   pieces = collisions.baseline_spans(asked, event.at, room, events, window, overlap)
   proof baseline_values_agree(call, event.at, pieces)
-  level = baselines.level_for(wanted, samples, event.at, pieces)
+  level = baselines.level_for(wanted, window, samples, event.at, pieces)
 
   // Without these steps, finding the anchor's reason or showing that it has none takes a long
   // search.
   prove identical(statistics.mean(call.baseline_values(event.at)), level.mean)
-  measured = baselines.measure_all(values, wanted.measure, level.mean)
+  measured = if wanted.cycle is some(cycle) {
+    baselines.measure_by_place(values, wanted.measure, cycle, level.places)
+  } else {
+    baselines.measure_all(values, wanted.measure, level.mean)
+  }
+
   prove not call.applies(:overflow, anchor)
   Track { anchor, span, baseline: level, values: measured }
 }

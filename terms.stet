@@ -192,6 +192,7 @@ spec fn Call.applies(self, reason: Reason, anchor: Size) -> Bool {
       and asked.measure is not :difference
       and identical(statistics.mean(@baseline_values(at)), mean)
       and mean <= 0.0
+    :no_matching_baseline => @baseline?.cycle is not none
     :overflow => @baseline is some(asked)
       and statistics.mean(@baseline_values(at)) is some(mean)
       and @window.is_valid()
@@ -222,7 +223,7 @@ spec fn rank(reason: Reason) -> Int {
     :overlaps(_) => 2
     :no_readings => 3
     :too_little_baseline(_) => 4
-    :baseline_not_positive(_) => 5
+    :baseline_not_positive(_) | :no_matching_baseline => 5
     :overflow => 6
   }
 }

@@ -1,12 +1,14 @@
 // Measures a window against the level of its anchor's earlier readings.
+import ./cycles { Cycle, Place }
 import ./reasons { Reason, Shortfall }
 import ./series { Sample }
-import ./spans { Span }
+import ./spans { Span, Window }
 import ./statistics
 
 // The baseline is the mean of the readings at offsets from `from` up to `to`, which is left out. It
 // may lie inside the window or before it. An anchor with fewer than `min_readings` is excluded.
-pub data Baseline { from: Int, to: Int, min_readings: Int, measure: Measure }
+// With a cycle, each step is measured against just the readings at its own place.
+pub data Baseline { from: Int, to: Int, min_readings: Int, measure: Measure, cycle: Cycle? = none }
 
 pub type Measure =
   | difference      // value - baseline
@@ -14,8 +16,9 @@ pub type Measure =
   | percent_change  // 100 * (value - baseline) / baseline
 
 // What one anchor's baseline came to: the offsets that it could use, the number of readings there,
-// and their mean. The spans come earliest first. None is empty, and no two touch.
-pub data Level { spans: List<Span>, count: Size, mean: F64 }
+// and their mean. The spans come earliest first. None is empty, and no two touch. With a cycle,
+// `places` has one for each of the window's offsets, and without one it's empty.
+pub data Level { spans: List<Span>, count: Size, mean: F64, places: List<Place> = [] }
 
 pub fn Baseline.is_valid(self) -> Bool {
   // The claims on `line_up` use this, so it mustn't quietly start to refuse a fair baseline.
@@ -27,11 +30,13 @@ pub fn Baseline.is_valid(self) -> Bool {
 // Works out an anchor's baseline from the samples in the pieces that it may use.
 pub fn level_for(
   baseline: Baseline,
+  window: Window,
   samples: [Sample],
   anchor: Int,
   take pieces: List<Span>,
 ) -> Level fails Reason {
-  require baseline.is_valid()
+  require baseline.is_valid() and window.is_valid()
+  require if baseline.cycle is some(cycle) { cycle.is_valid_for(window) }
   proved require series.is_in_order(samples) and spans.are_separate(pieces)
   claim if succeeds { result.spans == old pieces }
 
@@ -41,11 +46,17 @@ pub fn level_for(
   }
 
   mean = statistics.mean(earlier) else panic("a baseline has at least one reading")
+  if baseline.cycle is some(cycle) {
+    places = cycles.places_for(cycle, window, samples, anchor, pieces)
+    return Level { spans: pieces, count: earlier.size, mean, places }
+  }
 
-  // Dividing by a negative baseline would show a rise as a fall.
-  if baseline.measure is not :difference and mean <= 0.0 { fail :baseline_not_positive(mean) }
+  if rules_out(baseline.measure, mean) { fail :baseline_not_positive(mean) }
   Level { spans: pieces, count: earlier.size, mean }
 }
+
+// Dividing by a negative mean would show a rise as a fall.
+fn rules_out(measure: Measure, mean: F64) -> Bool { measure is not :difference and mean <= 0.0 }
 
 // Measures each value against the baseline's mean. One that's missing stays missing.
 pub fn measure_all(values: [F64?], measure: Measure, mean: F64) -> List<F64?> fails Reason {
@@ -55,9 +66,32 @@ pub fn measure_all(values: [F64?], measure: Measure, mean: F64) -> List<F64?> fa
   }
 
   measured = values.map(value => value.map(number => measure_one(number, measure, mean)))
-  if measured.any(value => value is some(number) and not number.is_finite()) { fail :overflow }
+  if measured.any(has_overflowed) { fail :overflow }
   measured
 }
+
+// Measures each value against the mean at its own place. One whose place can't be used goes
+// missing.
+pub fn measure_by_place(
+  values: [F64?],
+  measure: Measure,
+  cycle: Cycle,
+  places: [Place],
+) -> List<F64?> fails Reason {
+  require places.size == values.size
+
+  measured = List.filled_by(values.size, k => {
+    mean = try places[k].mean
+    if places[k].count < cycle.min_readings or rules_out(measure, mean) { return none }
+    values[k].map(number => measure_one(number, measure, mean))
+  })
+
+  if measured.all(value => value is none) { fail :no_matching_baseline }
+  if measured.any(has_overflowed) { fail :overflow }
+  measured
+}
+
+fn has_overflowed(value: F64?) -> Bool { value is some(number) and not number.is_finite() }
 
 pub fn measure_one(value: F64, measure: Measure, mean: F64) -> F64 {
   spec unchanged = if measure is :ratio { 1.0 } else { 0.0 }

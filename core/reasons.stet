@@ -6,6 +6,7 @@ pub type Reason =
   | no_readings
   | too_little_baseline(Shortfall)
   | baseline_not_positive(F64)  // A ratio or a percent change needs a baseline above zero.
+  | no_matching_baseline  // With a cycle, none of its readings is at a place that can be used.
   | overflow  // Measuring a value against the baseline gave more than an F64 can hold.
 
 pub data Shortfall { found: Size, needed: Int }
@@ -19,6 +20,7 @@ Reason is Shown {
       :too_little_baseline(short) =>
         "too little baseline ({short.found} of {short.needed.with_noun("reading")})"
       :baseline_not_positive(mean) => "its baseline of {mean} isn't above zero"
+      :no_matching_baseline => "no matching baseline"
       :overflow => "a value is too large to measure against its baseline"
     }
   }

@@ -60,5 +60,6 @@ test "a refusal says what to mend" {
   expect "{Problem.not_finite(3)}" == "reading 3 is infinite or NaN; use none for a missing value"
   expect "{Problem.invalid_window}".starts_with("a window must be")
   expect "{Problem.invalid_baseline}".starts_with("a baseline needs")
+  expect "{Problem.invalid_cycle}".starts_with("a cycle must be")
   expect "{Problem.too_large}".contains("max_bytes")
 }
