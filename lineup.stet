@@ -66,9 +66,11 @@ Problem is Shown {
 
 pub const default_max_bytes = 4_000_000_000
 
-// The memory that each step takes, rounded up: for working out its Offset, and in each Track.
+// The memory that each step takes, rounded up: for working out its Offset, and in each Track,
+// which has a Place beside each value if there's a cycle.
 const bytes_per_offset = 96
 const bytes_per_value = 16
+const bytes_per_place = 32
 
 // Lines up the readings around each of the anchors' times. Neither list has to be in order. If a
 // step has several readings, their mean is the anchor's value there. `max_bytes` limits the memory
@@ -183,7 +185,7 @@ pub fn line_up(
   if readings.find_where(is_not_finite) is some(index) { fail :not_finite(index) }
 
   // Running out of memory would stop the caller's whole program.
-  if result_bytes(window, 0) > max_bytes { fail :too_large }
+  if result_bytes(window, cycle, 0) > max_bytes { fail :too_large }
 
   samples = series.samples_of(readings)
   events = timeline.events_of(anchors)
@@ -199,7 +201,7 @@ pub fn line_up(
     }
 
     used.push(track)
-    if result_bytes(window, used.size) > max_bytes { fail :too_large }
+    if result_bytes(window, cycle, used.size) > max_bytes { fail :too_large }
   }
 
   prove if overlap is not :drop {
@@ -218,10 +220,11 @@ fn is_not_finite(reading: Reading) -> Bool {
   reading.value is some(value) and not value.is_finite()
 }
 
-fn result_bytes(window: Window, track_count: Size) -> i128 {
+fn result_bytes(window: Window, cycle: Cycle?, track_count: Size) -> i128 {
   require window.is_valid()
 
-  i128(window.step_count()) * (bytes_per_offset + bytes_per_value * track_count)
+  bytes_per_track = if cycle is none { bytes_per_value } else { bytes_per_value + bytes_per_place }
+  i128(window.step_count()) * (bytes_per_offset + bytes_per_track * track_count)
 }
 
 fn cut_track(
