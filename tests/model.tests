@@ -1,7 +1,7 @@
 // Compares the package with a slow model that asks about one reading and one anchor at a time, and
 // checks the rules in NOTES.md directly. The numbers are small so that windows often collide.
 import lineup {
-  Baseline, Lineup, Measure, Offset, Overlap, Reading, Reason, Shortfall, Window, line_up,
+  Baseline, Cycle, Lineup, Measure, Offset, Overlap, Reading, Reason, Shortfall, Window, line_up,
 }
 
 type Time = Int where 0 <= it <= 24
@@ -19,6 +19,7 @@ data Case {
   overlap: Overlap,
   baseline: (Few, Reach, Few, Measure)?,
   further_back: Reach?,
+  cycle: (Reach, Few)?,
 } where step > 0 and steps_before + steps_after > 0
 
 data Model {
@@ -40,7 +41,12 @@ fn Case.model(self) -> Model {
     overlap: @overlap,
     baseline: @baseline.map(((gap, length, needed, measure)) => {
       to = -gap - (@further_back else 0)
-      Baseline { from: to - length - 1, to, min_readings: needed + 1, measure }
+      cycle = @cycle.map(((steps, least)) => Cycle {
+        length: (steps + 1) * @step,
+        min_readings: least + 1,
+      })
+
+      Baseline { from: to - length - 1, to, min_readings: needed + 1, measure, cycle }
     }),
   }
 }
@@ -83,6 +89,22 @@ fn Model.is_in_baseline(self, anchor: Int, time: Int) -> Bool {
   @asks_for(anchor, time) and (@overlap is :share or not @is_skipped(anchor, time))
 }
 
+// The readings in an anchor's baseline whose steps are a whole number of cycles from this one.
+fn Model.values_at_place(self, anchor: Int, step: Int, cycle: Cycle) -> List<F64> {
+  @values_where(time => {
+    steps_apart = step - (time - @anchors[anchor]).floor_div(@window.step)
+    @is_in_baseline(anchor, time) and steps_apart * @window.step % cycle.length == 0
+  })
+}
+
+fn measured(number: F64, measure: Measure, level: F64) -> F64 {
+  match measure {
+    :difference => number - level
+    :ratio => number / level
+    :percent_change => (number / level - 1.0) * 100.0
+  }
+}
+
 fn average(values: [F64]) -> F64? {
   if values.is_empty() { none } else { values.sum() / F64(values.size) }
 }
@@ -119,13 +141,22 @@ fn Model.values_for(self, anchor: Int) -> List<F64?> fails Reason {
     fail :too_little_baseline(Shortfall { found: earlier.size, needed: baseline.min_readings })
   }
 
+  if baseline.cycle is some(cycle) {
+    by_place = List.filled_by(values.size, k => {
+      matching = @values_at_place(anchor, k - @window.before / @window.step, cycle)
+      expected = try average(matching)
+      is_usable =
+        matching.size >= cycle.min_readings and (baseline.measure is :difference or expected > 0.0)
+      if is_usable { measured(try values[k], baseline.measure, expected) } else { none }
+    })
+
+    if by_place.all(value => value is none) { fail :no_matching_baseline }
+    return by_place
+  }
+
   level = earlier.sum() / F64(earlier.size)
   if baseline.measure is not :difference and level <= 0.0 { fail :baseline_not_positive(level) }
-  values.map(value => value.map(number => match baseline.measure {
-    :difference => number - level
-    :ratio => number / level
-    :percent_change => (number / level - 1.0) * 100.0
-  }))
+  values.map(value => value.map(number => measured(number, baseline.measure, level)))
 }
 
 // The model rounds in a different order.
@@ -133,8 +164,8 @@ fn is_close(actual: F64?, expected: F64?) -> Bool {
   if actual is some(a) and expected is some(b) { (a - b).abs() < 1e-9 } else { actual == expected }
 }
 
-test "it agrees with the model" (case: Case) {
-  model = case.model()
+fn expect_values_to_agree(model: Model) {
+  Window { before, after, step } = model.window
   found = model.run()
   var tracks = List<List<F64?>>(), excluded = 0
   for anchor in 0..model.anchors.size {
@@ -159,11 +190,11 @@ test "it agrees with the model" (case: Case) {
   }
 
   expect found.used.size == tracks.size and found.excluded.size == excluded
-  expect found.offsets.size == case.steps_before + case.steps_after
+  expect found.offsets.size * step == before + after
   for k, offset in found.offsets {
     column = tracks.filter_map(values => values[k]).sorted()
     middle = column[max(column.size - 1, 0) / 2..min(column.size / 2 + 1, column.size)]
-    expect offset.offset == (k - case.steps_before) * case.step and offset.count == column.size
+    expect offset.offset == k * step - before and offset.count == column.size
     expect is_close(offset.summary?.mean, average(column))
     expect is_close(offset.summary?.median, average(middle))
     expect is_close(offset.summary?.min, column.first())
@@ -172,6 +203,8 @@ test "it agrees with the model" (case: Case) {
     expect is_close(offset.summary?.upper_quartile, quartile(column, 3))
   }
 }
+
+test "it agrees with the model" (case: Case) { expect_values_to_agree(case.model()) }
 
 fn expect_spans_to_agree(model: Model) {
   for track in model.run().used {
@@ -188,6 +221,18 @@ fn expect_spans_to_agree(model: Model) {
     earlier = model.values_where(time => model.is_in_baseline(track.anchor, time))
     expect (track.baseline?.count else 0) == earlier.size
     expect is_close(track.baseline?.mean, average(earlier))
+
+    places = track.baseline?.places else []
+    if model.baseline?.cycle is some(cycle) {
+      expect places.size == track.values.size
+      for k, place in places {
+        step = k - model.window.before / model.window.step
+        matching = model.values_at_place(track.anchor, step, cycle)
+        expect place.count == matching.size and is_close(place.mean, average(matching))
+      }
+    } else {
+      expect places.is_empty()
+    }
   }
 }
 
@@ -213,6 +258,26 @@ test "distant baselines agree with the model, wherever the windows in their way 
   }
 }
 
+// Generated cases seldom have enough readings at a place, and most of these do.
+test "cycles agree with the model, whether they're shorter than the window or longer" {
+  step = each(1, 2, 3)
+  cycle = Cycle { length: step * each(1, 2, 3, 4, 5, 7), min_readings: each(1, 3) }
+  (from, to) = each((-23, -10), (-17, 0))
+  model = Model {
+    readings: List.filled_by(
+      90,
+      k => reading(k * k % 61, if k % 9 == 0 { none } else { k % 12 - 2 }),
+    ),
+    anchors: [44, 19, 30, 33],
+    window: Window { before: step, after: 3 * step, step },
+    overlap: each(Overlap.share, Overlap.midpoint),
+    baseline: Baseline { from, to, min_readings: 1, measure: each(Measure.all), cycle },
+  }
+
+  expect_values_to_agree(model)
+  expect_spans_to_agree(model)
+}
+
 // This takes the model's small cases to windows and baselines of any length.
 test "a finer unit of time changes no value, count or reason" (case: Case) {
   model = case.model()
@@ -224,14 +289,15 @@ test "a finer unit of time changes no value, count or reason" (case: Case) {
     window: Window { before: before * scale, after: after * scale, step: step * scale },
     overlap: model.overlap,
     baseline: model.baseline.map(baseline => {
-      Baseline { ..baseline, from: baseline.from * scale, to: baseline.to * scale }
+      cycle = baseline.cycle.map(each_one => Cycle { ..each_one, length: each_one.length * scale })
+      Baseline { ..baseline, from: baseline.from * scale, to: baseline.to * scale, cycle }
     }),
   }.run()
 
   found = model.run()
   expect finer.excluded == found.excluded
-  expect finer.used.map(track => (track.values, track.baseline?.count))
-    == found.used.map(track => (track.values, track.baseline?.count))
+  expect finer.used.map(track => (track.values, track.baseline?.count, track.baseline?.places))
+    == found.used.map(track => (track.values, track.baseline?.count, track.baseline?.places))
   expect finer.offsets
     == found.offsets.map(offset => Offset { ..offset, offset: offset.offset * scale })
 }
