@@ -30,12 +30,40 @@ pub fn places_for(
   steps_per_cycle = cycle.length / window.step
   var groups = List.filled(min(steps_per_cycle, window.step_count()), List<F64>())
   for piece in pieces {
-    for sample in series.around(samples, anchor, piece) {
-      place = (sample.at - anchor + window.before).floor_mod(cycle.length) / window.step
-      if place < groups.size { groups[place].push(sample.value) }
-    }
+    add_by_place(
+      edit groups,
+      series.around(samples, anchor, piece),
+      anchor,
+      window,
+      steps_per_cycle,
+    )
   }
 
   places = groups.map(values => Place { count: values.size, mean: statistics.mean(values) })
   List.filled_by(window.step_count(), k => places[k % steps_per_cycle])
+}
+
+// Adds each sample's value to the group for its place, if there is one.
+fn add_by_place(
+  edit groups: [List<F64>],
+  samples: [Sample],
+  anchor: Int,
+  window: Window,
+  steps_per_cycle: Int,
+) {
+  var step_end = Int.min_value(), place = 0
+  for k, sample in samples {
+    offset = sample.at - anchor
+    if k == 0 or offset >= step_end + window.step {
+      index = offset.floor_div(window.step)
+      step_end = (index + 1) * window.step
+      place = (index + window.before / window.step).floor_mod(steps_per_cycle)
+    } else if offset >= step_end {
+      // Dividing for the very next step too would make long shared baselines twice as slow.
+      step_end += window.step
+      place = if place + 1 == steps_per_cycle { 0 } else { place + 1 }
+    }
+
+    if place < groups.size { groups[place].push(sample.value) }
+  }
 }
