@@ -1,5 +1,5 @@
 // Lines up ten years of readings, one a minute, around 100,000 anchors. Both come newest first.
-import lineup { Baseline, Level, Overlap, Reading, Span, Window }
+import lineup { Baseline, Cycle, Level, Overlap, Place, Reading, Span, Window }
 
 const minutes = 5_256_000
 const anchor_count = 100_000
@@ -19,8 +19,19 @@ fn main() {
   for overlap in [Overlap.midpoint, Overlap.drop] {
     near = time_of(() => check_near_baselines(readings, anchors, overlap))
     distant = time_of(() => check_distant_baselines(readings, anchors, overlap))
-    if near > limit or distant > limit {
-      panic("{overlap} took {near} and {distant}, against a limit of {limit}")
+    cyclic = time_of(() => check_distant_cycles(readings, anchors, overlap))
+    if near > limit or distant > limit or cyclic > limit {
+      panic("{overlap} took {near}, {distant} and {cyclic}, against a limit of {limit}")
+    }
+  }
+
+  // A cycle adds one pass over each baseline, and not one for each step or for each of its places.
+  plain = time_of(() => check_long_baselines(readings, anchors, none))
+  for length in [50, 700_000_000_000_000_000] {
+    cyclic =
+      time_of(() => check_long_baselines(readings, anchors, Cycle { length, min_readings: 1 }))
+    if cyclic > plain * 10 {
+      panic("a cycle of {length} took {cyclic}, against {plain} with none")
     }
   }
 }
@@ -70,6 +81,51 @@ fn check_distant_baselines(readings: [Reading], anchors: [Int], overlap: Overlap
     if track.baseline
         != Level { spans: [Span { from: -250_040, to: -250_010 }], count: 30, mean: 10.0 } {
       panic("{overlap} has the wrong baseline for anchor {track.anchor}")
+    }
+  }
+}
+
+// The same baselines have three readings of 10 at each place in a ten-minute cycle.
+fn check_distant_cycles(readings: [Reading], anchors: [Int], overlap: Overlap) {
+  window = Window { before: 10, after: 10, step: 1 }
+  cycle = Cycle { length: 10, min_readings: 3 }
+  baseline = Baseline {
+    from: Int.min_value(),
+    to: -250_000,
+    min_readings: 30,
+    measure: :ratio,
+    cycle,
+  }
+
+  found = lineup.line_up(readings, anchors, window, overlap, baseline)
+  if found.used.size != anchor_count - 5000 { panic("{overlap} used {found.used.size} anchors") }
+
+  places = List.filled(20, Place { count: 3, mean: 10.0 })
+  values: List<F64?> = List.filled_by(20, k => if k < 10 { 1.0 } else { 1.5 })
+  for track in found.used[..found.used.size - 1] {
+    if track.baseline?.places != places or track.values != values {
+      panic("{overlap} has the wrong places for anchor {track.anchor}")
+    }
+  }
+}
+
+// Each shared baseline has 3,000 readings, with a mean of 11. The rise comes every 50 minutes, so a
+// cycle that fits it leaves nothing to show. A longer cycle matches only the baseline's own
+// minutes.
+fn check_long_baselines(readings: [Reading], anchors: [Int], cycle: Cycle?) {
+  window = Window { before: 30, after: 30, step: 1 }
+  baseline = Baseline { from: -3000, to: 0, min_readings: 3000, measure: :difference, cycle }
+  found = lineup.line_up(readings, anchors, window, :share, baseline)
+  for offset in found.offsets {
+    expected: F64? = if cycle is some(given) {
+      if given.length == 50 or offset.offset < 0 { 0.0 } else { none }
+    } else {
+      if 0 <= offset.offset < 10 { 4.0 } else { -1.0 }
+    }
+
+    count = if expected is none { 0 } else { anchor_count - 59 }
+    if offset.count != count or offset.summary?.min != expected or offset.summary?.max != expected {
+      panic("a long baseline is wrong at offset {offset.offset}")
     }
   }
 }
