@@ -91,6 +91,7 @@ pub fn line_up(
   claim fails
     == (not window.is_valid()
       or (baseline is some(asked) and not asked.is_valid())
+      or call.has_invalid_cycle()
       or readings.any(is_not_finite)
       or call.needs_more_than(max_bytes))
 
@@ -102,6 +103,13 @@ pub fn line_up(
       and is_not_finite(readings[index])
       and every earlier in 0..index { not is_not_finite(readings[earlier]) }
   }
+
+  // A cycle is checked right after the window and the baseline.
+  claim (fails :invalid_cycle)
+    == (window.is_valid()
+      and baseline is some(asked)
+      and asked.is_valid()
+      and call.has_invalid_cycle())
 
   claim if fails :too_large { call.needs_more_than(max_bytes) }
 
@@ -134,14 +142,33 @@ pub fn line_up(
   claim if succeeds { are_steps(result.offsets, window) }
 
   // An anchor has a value at a step exactly when a reading with a value is in its part of that
-  // step.
+  // step, and any cycle has a usable place there.
   claim if succeeds {
-    every track in result.used { shows_readings(track, readings, anchors, window) }
+    every track in result.used { call.shows_readings(track, readings) }
   }
 
   // That value is the mean of just those readings, measured against the anchor's own baseline.
+  // With a cycle, that's all of the baseline's readings at the step's place, and no others.
   claim if succeeds {
     every track in result.used { call.has_right_values(track) }
+  }
+
+  // With a cycle, each offset has the count and the mean of those readings, whether or not it has a
+  // value.
+  claim if succeeds {
+    every track in result.used { call.has_right_places(track) }
+  }
+
+  // No value is made up from too few readings, or by dividing by a day when the shop was shut.
+  claim if succeeds and baseline is some(asked) and asked.cycle is some(given) {
+    every track in result.used { is_backed_by_places(track, asked.measure, given) }
+  }
+
+  // No anchor passes for used while it adds nothing to any offset.
+  claim if succeeds {
+    every track in result.used {
+      any value in track.values { value is not none }
+    }
   }
 
   // A window is whole, except that the midpoint rule takes out just the times that a nearer
@@ -194,6 +221,9 @@ pub fn line_up(
     invariant overlap is :share
       or every track in used { stays_clear(track, anchors, events, window) }
     invariant used.size == call.usable_count(anchor)
+    invariant lists_each_once(used, excluded, anchor)
+    invariant used.sum(track => track.baseline?.places.size else 0)
+      == if cycle is none { 0 } else { used.size * window.step_count() }
 
     track = cut_track(samples, events, anchors, anchor, window, overlap, baseline) catch reason {
       excluded.push(Exclusion { anchor, reason })
@@ -240,7 +270,8 @@ fn cut_track(
     and timeline.is_in_order(events)
     and timeline.lists_all(events, anchors)
     and series.is_in_order(samples)
-  proved require if baseline is some(asked) { asked.is_valid() }
+  proved require window.is_valid() and if baseline is some(asked) { asked.is_valid() }
+  proved require if baseline?.cycle is some(cycle) { cycle.is_valid_for(window) }
   spec call = Call { samples, anchors, window, overlap, baseline }
 
   claim if fails reason { call.is_first_reason(reason, anchor) }
@@ -248,7 +279,16 @@ fn cut_track(
   claim if succeeds { call.has_right_span(result) }
   claim if succeeds { call.has_right_baseline(result) }
   claim if succeeds { call.has_right_values(result) }
-  claim if succeeds { shows_samples(result, samples, anchors, window) }
+  claim if succeeds { call.shows_samples(result) }
+  claim if succeeds { call.has_right_places(result) }
+  claim if succeeds {
+    any value in result.values { value is not none }
+  }
+
+  claim if succeeds and baseline is some(asked) and asked.cycle is some(cycle) {
+    is_backed_by_places(result, asked.measure, cycle)
+  }
+
   claim if succeeds and overlap is not :share { stays_clear(result, anchors, events, window) }
   claim if succeeds {
     result.anchor == anchor and result.values.size == window.step_count()
@@ -259,6 +299,8 @@ fn cut_track(
   span = window.span().within(room)
   proof kept_means_agree(call, event.at, span)
   values = step_means(samples, event.at, span, window)
+  proof has_a_value(samples, event.at, span, window, values)
+  prove call.is_clear_before(4, anchor)
 
   wanted = baseline else return Track { anchor, span, baseline: none, values }
   asked = Span { from: wanted.from, to: wanted.to }
@@ -269,13 +311,29 @@ fn cut_track(
   // Without these steps, finding the anchor's reason or showing that it has none takes a long
   // search.
   prove identical(statistics.mean(call.baseline_values(event.at)), level.mean)
-  measured = if wanted.cycle is some(cycle) {
-    baselines.measure_by_place(values, wanted.measure, cycle, level.places)
-  } else {
-    baselines.measure_all(values, wanted.measure, level.mean)
+  prove call.is_clear_before(5, anchor)
+  if wanted.cycle is some(cycle) {
+    proof places_agree(call, event.at, level.spans, level.places)
+    proof reasons_by_place(call, anchor, values, wanted.measure, cycle, level.places)
+    by_place = baselines.measure_by_place(values, wanted.measure, cycle, level.places)
+    spec track = Track { anchor, span, baseline: level, values: by_place }
+    proof values_by_place(call, track, values, wanted.measure, cycle, level.places)
+    prove not call.applies(:no_matching_baseline, anchor)
+    prove not call.applies(:overflow, anchor)
+    proof has_none_left(call, anchor)
+    return Track { anchor, span, baseline: level, values: by_place }
   }
 
+  proof reasons_for_whole(call, anchor, values, wanted.measure, level.mean)
+  measured = baselines.measure_all(values, wanted.measure, level.mean)
   prove not call.applies(:overflow, anchor)
+  proof values_for_whole(
+    call,
+    Track { anchor, span, baseline: level, values: measured },
+    values,
+    wanted.measure,
+    level.mean,
+  )
   Track { anchor, span, baseline: level, values: measured }
 }
 

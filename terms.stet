@@ -4,7 +4,9 @@ part of lineup
 
 // The memory that a result's steps take, as README.md counts it.
 spec fn bytes_in(offsets: [Offset], tracks: [Track]) -> Int {
-  96 * offsets.size + 16 * tracks.sum(track => track.values.size)
+  96 * offsets.size
+    + 16 * tracks.sum(track => track.values.size)
+    + 32 * tracks.sum(track => track.baseline?.places.size else 0)
 }
 
 spec fn lists_each_once(used: [Track], excluded: [Exclusion], anchor_count: Int) -> Bool {
@@ -65,20 +67,22 @@ spec fn is_in_step(span: Span, k: Int, offset: Int, window: Window) -> Bool {
   span.covers(offset) and from <= offset < from + window.step
 }
 
-spec fn shows_readings(track: Track, readings: [Reading], anchors: [Int], window: Window) -> Bool {
-  at = anchors.get(track.anchor) else return false
+spec fn Call.shows_readings(self, track: Track, readings: [Reading]) -> Bool {
+  at = @anchors.get(track.anchor) else return false
   every k, value in track.values {
-    (value is not none) == any reading in readings {
-      reading.value is not none and is_in_step(track.span, k, reading.at - at, window)
-    }
+    (value is not none)
+      == (@can_measure(at, k) and any reading in readings {
+        reading.value is not none and is_in_step(track.span, k, reading.at - at, @window)
+      })
   }
 }
 
-spec fn shows_samples(track: Track, samples: [Sample], anchors: [Int], window: Window) -> Bool {
-  at = anchors.get(track.anchor) else return false
+spec fn Call.shows_samples(self, track: Track) -> Bool {
+  at = @anchors.get(track.anchor) else return false
   every k, value in track.values {
     (value is not none)
-      == any sample in samples { is_in_step(track.span, k, sample.at - at, window) }
+      == (@can_measure(at, k)
+        and any sample in @samples { is_in_step(track.span, k, sample.at - at, @window) })
   }
 }
 
@@ -94,6 +98,10 @@ data Call {
   window: Window,
   overlap: Overlap,
   baseline: Baseline?,
+}
+
+spec fn Call.has_invalid_cycle(self) -> Bool {
+  @baseline?.cycle is some(cycle) and not cycle.is_valid_for(@window)
 }
 
 // Whether an offset is in the part of its window that the anchor at `at` keeps.
@@ -136,6 +144,27 @@ spec fn Call.has_right_baseline(self, track: Track) -> Bool {
     }
 }
 
+spec fn Call.has_right_places(self, track: Track) -> Bool {
+  at = @anchors.get(track.anchor) else return false
+  level = track.baseline else return @baseline is none
+  if @baseline?.cycle is none { return level.places.is_empty() }
+  level.places.size == track.values.size
+    and every k, place in level.places { cycles.describes(place, @place_values(at, k)) }
+}
+
+// Each value has a place beside it that shows a fair amount to measure against. This doesn't depend
+// on which readings have that place.
+spec fn is_backed_by_places(track: Track, measure: Measure, cycle: Cycle) -> Bool {
+  level = track.baseline else return false
+  every k, value in track.values {
+    value is none
+      or (level.places.get(k) is some(place)
+        and place.count >= max(cycle.min_readings, 1)
+        and place.mean is some(mean)
+        and (measure is :difference or not (mean <= 0.0)))
+  }
+}
+
 // If an anchor's baseline does without a time that it asks for, then another anchor's window
 // reaches that time, or an earlier anchor asks for it too. This doesn't depend on where cuts fall.
 spec fn Call.loses_only_to_others(self, track: Track) -> Bool {
@@ -166,7 +195,12 @@ spec fn Call.has_right_values(self, track: Track) -> Bool {
   at = @anchors.get(track.anchor) else return false
   every k, value in track.values {
     mean = step_mean(@samples, at, track.span, k, @window)
-    if mean is some(number) and @baseline is some(asked) and track.baseline is some(level) {
+    if mean is some(number) and @baseline is some(asked) and asked.cycle is not none {
+      identical(
+        value,
+        @usable_mean(at, k).map(expected => baselines.measure_one(number, asked.measure, expected)),
+      )
+    } else if mean is some(number) and @baseline is some(asked) and track.baseline is some(level) {
       identical(value, baselines.measure_one(number, asked.measure, level.mean))
     } else {
       identical(value, mean)
@@ -189,15 +223,21 @@ spec fn Call.applies(self, reason: Reason, anchor: Size) -> Bool {
       and short.needed == asked.min_readings
       and short.found < short.needed
     :baseline_not_positive(mean) => @baseline is some(asked)
+      and asked.cycle is none
       and asked.measure is not :difference
       and identical(statistics.mean(@baseline_values(at)), mean)
       and mean <= 0.0
     :no_matching_baseline => @baseline?.cycle is not none
+      and @window.is_valid()
+      and (any sample in @samples { @keeps(at, sample.at - at) })
+      and every k in 0..@window.step_count() {
+        @kept_mean(at, k) is none or @usable_mean(at, k) is none
+      }
     :overflow => @baseline is some(asked)
-      and statistics.mean(@baseline_values(at)) is some(mean)
       and @window.is_valid()
       and any k in 0..@window.step_count() {
         @kept_mean(at, k) is some(value)
+          and @expected_mean(at, k) is some(mean)
           and not baselines.measure_one(value, asked.measure, mean).is_finite()
       }
   }
@@ -205,6 +245,38 @@ spec fn Call.applies(self, reason: Reason, anchor: Size) -> Bool {
 
 spec fn Call.baseline_values(self, at: Int) -> [F64] {
   @samples.filter(sample => @looks_back_to(at, sample.at - at)).map(sample => sample.value)
+}
+
+// The values in the baseline of the anchor at `at` that have the place of its step `k`.
+spec fn Call.place_values(self, at: Int, k: Int) -> [F64] {
+  opaque
+  cycle = @baseline?.cycle else return []
+  cycles.values_for(
+    cycle,
+    @window,
+    k,
+    @samples.filter(sample => @looks_back_to(at, sample.at - at)),
+    at,
+  )
+}
+
+// Their mean, or none if that place can't be used.
+spec fn Call.usable_mean(self, at: Int, k: Int) -> F64? {
+  opaque
+  asked = try @baseline
+  cycle = try asked.cycle
+  mean = try statistics.mean(@place_values(at, k))
+  if @place_values(at, k).size < cycle.min_readings { return none }
+  if asked.measure is :ratio | :percent_change and mean <= 0.0 { none } else { mean }
+}
+
+spec fn Call.can_measure(self, at: Int, k: Int) -> Bool {
+  @baseline?.cycle is none or @usable_mean(at, k) is not none
+}
+
+// What step `k` is measured against.
+spec fn Call.expected_mean(self, at: Int, k: Int) -> F64? {
+  if @baseline?.cycle is none { statistics.mean(@baseline_values(at)) } else { @usable_mean(at, k) }
 }
 
 spec fn Call.kept_mean(self, at: Int, k: Int) -> F64? {
@@ -243,7 +315,9 @@ spec fn Call.usable_count(self, count: Int) -> Int {
 }
 
 spec fn Call.needs_more_than(self, bytes: Int) -> Bool {
-  @window.is_valid() and @window.step_count() * (96 + 16 * @usable_count(@anchors.size)) > bytes
+  per_anchor = if @baseline?.cycle is none { 16 } else { 48 }
+  @window.is_valid()
+    and @window.step_count() * (96 + per_anchor * @usable_count(@anchors.size)) > bytes
 }
 
 // If a time is in any anchor's window, then a used anchor keeps it, or else it's in the window of
@@ -254,7 +328,10 @@ spec fn Call.accounts_for(self, time: Int, used: [Track], excluded: [Exclusion])
       @anchors.get(track.anchor) is some(at) and track.span.covers(time - at)
     })
     or any left_out in excluded {
-      left_out.reason is :too_little_baseline(_) | :baseline_not_positive(_) | :overflow
+      left_out.reason is :too_little_baseline(_)
+          | :baseline_not_positive(_)
+          | :no_matching_baseline
+          | :overflow
         and @anchors.get(left_out.anchor) is some(at)
         and @window.reaches(time - at)
     }

@@ -38,6 +38,7 @@ pub fn level_for(
   require baseline.is_valid() and window.is_valid()
   require if baseline.cycle is some(cycle) { cycle.is_valid_for(window) }
   proved require series.is_in_order(samples) and spans.are_separate(pieces)
+  proved require every piece in pieces { piece.to <= 0 }
   claim if succeeds { result.spans == old pieces }
 
   earlier = series.values_in(samples, anchor, pieces)
@@ -70,8 +71,7 @@ pub fn measure_all(values: [F64?], measure: Measure, mean: F64) -> List<F64?> fa
   measured
 }
 
-// Measures each value against the mean at its own place. One whose place can't be used goes
-// missing.
+// Measures each value against the mean at its own place.
 pub fn measure_by_place(
   values: [F64?],
   measure: Measure,
@@ -80,15 +80,17 @@ pub fn measure_by_place(
 ) -> List<F64?> fails Reason {
   require places.size == values.size
 
-  measured = List.filled_by(values.size, k => {
-    mean = try places[k].mean
-    if places[k].count < cycle.min_readings or rules_out(measure, mean) { return none }
-    values[k].map(number => measure_one(number, measure, mean))
-  })
-
+  measured = List.filled_by(values.size, k => measure_at(values[k], measure, cycle, places[k]))
   if measured.all(value => value is none) { fail :no_matching_baseline }
   if measured.any(has_overflowed) { fail :overflow }
   measured
+}
+
+// Returns none if the value is missing, or if its place can't be used.
+pub fn measure_at(value: F64?, measure: Measure, cycle: Cycle, place: Place) -> F64? {
+  mean = try place.mean
+  if place.count < cycle.min_readings or rules_out(measure, mean) { return none }
+  measure_one(try value, measure, mean)
 }
 
 fn has_overflowed(value: F64?) -> Bool { value is some(number) and not number.is_finite() }

@@ -3,6 +3,8 @@ import ./series { Sample }
 import ./spans { Span, Window }
 import ./statistics
 
+part proofs/places
+
 // A pattern that repeats after `length`, in the unit of the times. Steps that are a whole number of
 // cycles apart have the same place, and a place needs `min_readings` before it can be used.
 pub data Cycle { length: Int, min_readings: Int }
@@ -11,7 +13,39 @@ pub data Cycle { length: Int, min_readings: Int }
 pub data Place { count: Size, mean: F64? }
 
 pub fn Cycle.is_valid_for(self, window: Window) -> Bool {
+  // The claims on `line_up` use this, so it mustn't quietly start to refuse a fair cycle.
+  claim result
+    == (window.step >= 1
+      and @length >= window.step
+      and @length % window.step == 0
+      and @min_readings > 0)
+
   window.step > 0 and @length > 0 and @length % window.step == 0 and @min_readings >= 1
+}
+
+// Whether the step that an offset is in starts a whole number of cycles from the window's step `k`.
+spec fn matches(cycle: Cycle, window: Window, k: Int, offset: Int) -> Bool {
+  cycle.is_valid_for(window)
+    and (k * window.step - window.before - offset.floor_div(window.step) * window.step)
+        % cycle.length
+      == 0
+}
+
+// The values of the samples that have the place of the window's step `k`.
+pub spec fn values_for(
+  cycle: Cycle,
+  window: Window,
+  k: Int,
+  samples: [Sample],
+  anchor: Int,
+) -> [F64] {
+  samples
+    .filter(sample => matches(cycle, window, k, sample.at - anchor))
+    .map(sample => sample.value)
+}
+
+pub spec fn describes(place: Place, values: [F64]) -> Bool {
+  place.count == values.size and identical(place.mean, statistics.mean(values))
 }
 
 // Returns the place of each of the window's steps, from the samples in a baseline's pieces.
@@ -24,12 +58,34 @@ pub fn places_for(
 ) -> List<Place> {
   require window.is_valid() and cycle.is_valid_for(window)
   proved require series.is_in_order(samples) and spans.are_separate(pieces)
+  proved require every piece in pieces { piece.to <= 0 }
+  spec earlier = samples.filter(sample => spans.cover(pieces, sample.at - anchor))
+  claim result.size == window.step_count()
+  claim every k, place in result {
+    describes(place, values_for(cycle, window, k, earlier, anchor))
+  }
 
   // Places are numbered from the window's first step. Only those that the window reaches get a
   // group, so a long cycle costs no more than a short one.
   steps_per_cycle = cycle.length / window.step
   var groups = List.filled(min(steps_per_cycle, window.step_count()), List<F64>())
-  for piece in pieces {
+  spec size = groups.size
+  for done, piece in pieces {
+    invariant groups.size == size
+    invariant every place, group in groups {
+      identical(
+        group,
+        values_at(
+          place,
+          samples.filter(sample => spans.cover(pieces[..done], sample.at - anchor)),
+          anchor,
+          window,
+          steps_per_cycle,
+        ),
+      )
+    }
+
+    proof series.next_piece_follows(samples, anchor, pieces, done)
     add_by_place(
       edit groups,
       series.around(samples, anchor, piece),
@@ -37,6 +93,12 @@ pub fn places_for(
       window,
       steps_per_cycle,
     )
+  }
+
+  prove every k in 0..window.step_count() {
+    identical(groups[k % steps_per_cycle], values_for(cycle, window, k, earlier, anchor))
+  } by {
+    groups_match(cycle, window, earlier, anchor, k)
   }
 
   places = groups.map(values => Place { count: values.size, mean: statistics.mean(values) })
@@ -51,8 +113,30 @@ fn add_by_place(
   window: Window,
   steps_per_cycle: Int,
 ) {
+  proved require window.is_valid() and steps_per_cycle > 0 and series.is_in_order(samples)
+  proved require every sample in samples { Int.min_value() <= sample.at - anchor < 0 }
+  claim groups.size == (old groups).size
+  claim every place, group in groups {
+    identical(
+      group,
+      (old groups)[place] + values_at(place, samples, anchor, window, steps_per_cycle),
+    )
+  }
+
   var step_end = Int.min_value(), place = 0
   for k, sample in samples {
+    invariant groups.size == (old groups).size
+    invariant k == 0
+      or (step_end <= 0
+        and step_end == ((samples[k - 1].at - anchor).floor_div(window.step) + 1) * window.step
+        and place == place_of(samples[k - 1].at - anchor, window, steps_per_cycle))
+    invariant every other, group in groups {
+      identical(
+        group,
+        (old groups)[other] + values_at(other, samples[..k], anchor, window, steps_per_cycle),
+      )
+    }
+
     offset = sample.at - anchor
     if k == 0 or offset >= step_end + window.step {
       index = offset.floor_div(window.step)
@@ -64,6 +148,8 @@ fn add_by_place(
       place = if place + 1 == steps_per_cycle { 0 } else { place + 1 }
     }
 
+    prove step_end == (offset.floor_div(window.step) + 1) * window.step
+    prove place == place_of(offset, window, steps_per_cycle)
     if place < groups.size { groups[place].push(sample.value) }
   }
 }

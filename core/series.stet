@@ -83,7 +83,7 @@ pub spec fn stands_for(samples: [Sample], readings: [Reading]) -> Bool {
 }
 
 // The samples in a piece all come after those in the pieces before it.
-proof fn next_piece_follows(samples: [Sample], anchor: Int, pieces: [Span], k: Int) {
+pub proof fn next_piece_follows(samples: [Sample], anchor: Int, pieces: [Span], k: Int) {
   require is_in_order(samples) and spans.are_separate(pieces) and 0 <= k < pieces.size
   claim identical(
     samples.filter(sample => spans.cover(pieces[..k + 1], sample.at - anchor)),

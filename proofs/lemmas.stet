@@ -19,6 +19,27 @@ proof fn kept_means_agree(call: Call, at: Int, span: Span) {
   }
 }
 
+// A sample that's kept is in one of the window's steps.
+proof fn has_a_value(samples: [Sample], at: Int, span: Span, window: Window, values: [F64?]) {
+  require window.is_valid() and values.size == window.step_count()
+  require any sample in samples {
+    span.covers(sample.at - at) and window.reaches(sample.at - at)
+  }
+
+  require every k, value in values {
+    (value is not none) == any sample in samples { is_in_step(span, k, sample.at - at, window) }
+  }
+
+  claim any value in values { value is not none }
+
+  first = samples.find_where(
+    sample => span.covers(sample.at - at) and window.reaches(sample.at - at)
+  ) else return
+  step = (samples[first].at - at + window.before) / window.step
+  prove 0 <= step < values.size and is_in_step(span, step, samples[first].at - at, window)
+  prove values[step] is not none
+}
+
 proof fn baseline_values_agree(call: Call, at: Int, pieces: [Span]) {
   require every offset: Int {
     spans.cover(pieces, offset) == call.looks_back_to(at, offset)
@@ -28,6 +49,155 @@ proof fn baseline_values_agree(call: Call, at: Int, pieces: [Span]) {
     call.baseline_values(at),
     call.samples.filter(sample => spans.cover(pieces, sample.at - at)).map(sample => sample.value),
   )
+}
+
+// Whether no reason with a lower rank than this is true of the anchor.
+spec fn Call.is_clear_before(self, row: Int, anchor: Size) -> Bool {
+  every other: Reason { rank(other) >= row or not @applies(other, anchor) }
+}
+
+proof fn has_none_left(call: Call, anchor: Size) {
+  require call.baseline?.cycle is not none and call.is_clear_before(5, anchor)
+  require not call.applies(:no_matching_baseline, anchor) and not call.applies(:overflow, anchor)
+  claim call.has_no_reason(anchor)
+}
+
+proof fn reasons_for_whole(call: Call, anchor: Size, values: [F64?], measure: Measure, mean: F64) {
+  require anchor < call.anchors.size
+    and call.window.is_valid()
+    and values.size == call.window.step_count()
+  require call.baseline is some(asked) and asked.measure == measure and asked.cycle is none
+
+  spec at = call.anchors[anchor]
+
+  require identical(statistics.mean(call.baseline_values(at)), mean)
+  require every k, value in values { identical(value, call.kept_mean(at, k)) }
+
+  claim call.applies(:overflow, anchor) == any value in values {
+    value is some(number) and not baselines.measure_one(number, measure, mean).is_finite()
+  }
+}
+
+proof fn values_for_whole(call: Call, track: Track, values: [F64?], measure: Measure, mean: F64) {
+  require track.anchor < call.anchors.size and track.values.size == values.size
+  require call.baseline is some(asked) and asked.measure == measure and asked.cycle is none
+  require track.baseline is some(level) and identical(level.mean, mean)
+  require every k, value in values {
+    identical(track.values[k], value.map(number => baselines.measure_one(number, measure, mean)))
+      and identical(
+        value,
+        step_mean(call.samples, call.anchors[track.anchor], track.span, k, call.window),
+      )
+  }
+
+  claim call.has_right_values(track)
+}
+
+proof fn places_agree(call: Call, at: Int, pieces: [Span], places: [Place]) {
+  require every offset: Int {
+    spans.cover(pieces, offset) == call.looks_back_to(at, offset)
+  }
+
+  spec earlier = call.samples.filter(sample => spans.cover(pieces, sample.at - at))
+
+  require call.baseline?.cycle is some(cycle) and every k, place in places {
+    cycles.describes(place, cycles.values_for(cycle, call.window, k, earlier, at))
+  }
+
+  claim every k, place in places { cycles.describes(place, call.place_values(at, k)) }
+
+  prove identical(earlier, call.samples.filter(sample => call.looks_back_to(at, sample.at - at)))
+}
+
+// Whether these are the anchor's unmeasured values and its places, and the call's measure and
+// cycle.
+spec fn Call.is_measuring(
+  self,
+  at: Int,
+  values: [F64?],
+  measure: Measure,
+  cycle: Cycle,
+  places: [Place],
+) -> Bool {
+  @window.is_valid()
+    and values.size == @window.step_count()
+    and places.size == values.size
+    and @baseline is some(asked)
+    and asked.measure == measure
+    and asked.cycle == cycle
+    and cycle.min_readings >= 1
+    and (every k, value in values { identical(value, @kept_mean(at, k)) })
+    and every k, place in places { cycles.describes(place, @place_values(at, k)) }
+}
+
+proof fn measures_agree(
+  call: Call,
+  at: Int,
+  values: [F64?],
+  measure: Measure,
+  cycle: Cycle,
+  places: [Place],
+) {
+  require call.is_measuring(at, values, measure, cycle, places)
+  claim every k, value in values {
+    identical(
+      baselines.measure_at(value, measure, cycle, places[k]),
+      if value is some(number) and call.usable_mean(at, k) is some(mean) {
+        baselines.measure_one(number, measure, mean)
+      } else {
+        none
+      },
+    )
+  }
+}
+
+proof fn reasons_by_place(
+  call: Call,
+  anchor: Size,
+  values: [F64?],
+  measure: Measure,
+  cycle: Cycle,
+  places: [Place],
+) {
+  require anchor < call.anchors.size and not call.applies(:no_readings, anchor)
+  require call.is_measuring(call.anchors[anchor], values, measure, cycle, places)
+  claim call.applies(:no_matching_baseline, anchor) == every k, value in values {
+    baselines.measure_at(value, measure, cycle, places[k]) is none
+  }
+
+  claim call.applies(:overflow, anchor) == any k, value in values {
+    baselines.measure_at(value, measure, cycle, places[k]) is some(number)
+      and not number.is_finite()
+  }
+
+  measures_agree(call, call.anchors[anchor], values, measure, cycle, places)
+}
+
+proof fn values_by_place(
+  call: Call,
+  track: Track,
+  values: [F64?],
+  measure: Measure,
+  cycle: Cycle,
+  places: [Place],
+) {
+  require track.anchor < call.anchors.size
+
+  spec at = call.anchors[track.anchor]
+
+  require call.is_measuring(at, values, measure, cycle, places)
+  require track.baseline is some(level) and identical(level.places, places)
+  require track.values.size == values.size and every k, value in values {
+    identical(track.values[k], baselines.measure_at(value, measure, cycle, places[k]))
+      and identical(value, step_mean(call.samples, at, track.span, k, call.window))
+      and (value is not none)
+        == any sample in call.samples { is_in_step(track.span, k, sample.at - at, call.window) }
+  }
+
+  claim call.has_right_values(track) and call.shows_samples(track) and call.has_right_places(track)
+  claim is_backed_by_places(track, measure, cycle)
+
+  measures_agree(call, at, values, measure, cycle, places)
 }
 
 // Of the first `count` anchors, returns the first one that no other takes this time from. It's -1

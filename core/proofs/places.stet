@@ -1,0 +1,74 @@
+// Lemmas for the proofs in cycles.stet, which show that numbering the places follows their rule.
+
+part of cycles
+
+// The number of an offset's place, counting from the window's first step.
+spec fn place_of(offset: Int, window: Window, steps_per_cycle: Int) -> Int {
+  if window.step <= 0 or steps_per_cycle <= 0 { return 0 }
+  (offset.floor_div(window.step) + window.before / window.step).floor_mod(steps_per_cycle)
+}
+
+spec fn values_at(
+  place: Int,
+  samples: [Sample],
+  anchor: Int,
+  window: Window,
+  steps_per_cycle: Int,
+) -> [F64] {
+  samples
+    .filter(sample => place_of(sample.at - anchor, window, steps_per_cycle) == place)
+    .map(sample => sample.value)
+}
+
+proof fn groups_match(cycle: Cycle, window: Window, samples: [Sample], anchor: Int, k: Int) {
+  require window.is_valid() and cycle.is_valid_for(window) and k >= 0
+
+  spec steps_per_cycle = cycle.length / window.step
+  claim identical(
+    values_at(k % steps_per_cycle, samples, anchor, window, steps_per_cycle),
+    values_for(cycle, window, k, samples, anchor),
+  )
+
+  last = samples.last() else return
+  groups_match(cycle, window, samples[..samples.size - 1], anchor, k)
+  matches_by_number(cycle, window, k, last.at - anchor)
+}
+
+proof fn matches_by_number(cycle: Cycle, window: Window, k: Int, offset: Int) {
+  require window.is_valid() and cycle.is_valid_for(window) and k >= 0
+
+  spec steps_per_cycle = cycle.length / window.step
+  claim matches(cycle, window, k, offset)
+    == (place_of(offset, window, steps_per_cycle) == k % steps_per_cycle)
+
+  index = offset.floor_div(window.step) + window.before / window.step
+  prove cycle.length == steps_per_cycle * window.step and steps_per_cycle > 0
+  prove window.before == window.before / window.step * window.step
+  prove k * window.step - window.before - offset.floor_div(window.step) * window.step
+    == (k - index) * window.step
+  scaled_multiple(k - index, steps_per_cycle, window.step)
+  same_remainder(k, index, steps_per_cycle)
+}
+
+proof fn scaled_multiple(a: Int, n: Int, scale: Int) {
+  require n > 0 and scale > 0
+  claim (a * scale % (n * scale) == 0) == (a % n == 0)
+
+  prove if a % n == 0 { a * scale == a / n * (n * scale) }
+  prove if a * scale % (n * scale) == 0 { a == a * scale / (n * scale) * n }
+
+  multiple(a / n, n * scale)
+  multiple(a * scale / (n * scale), n)
+}
+
+proof fn multiple(q: Int, n: Int) {
+  require n > 0
+  claim q * n % n == 0
+}
+
+proof fn same_remainder(a: Int, b: Int, n: Int) {
+  require n > 0 and a >= 0
+  claim ((a - b) % n == 0) == (b.floor_mod(n) == a % n)
+
+  multiple(a / n - b.floor_div(n), n)
+}
