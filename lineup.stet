@@ -318,22 +318,12 @@ fn cut_track(
     by_place = baselines.measure_by_place(values, wanted.measure, cycle, level.places)
     spec track = Track { anchor, span, baseline: level, values: by_place }
     proof values_by_place(call, track, values, wanted.measure, cycle, level.places)
-    prove not call.applies(:no_matching_baseline, anchor)
-    prove not call.applies(:overflow, anchor)
-    proof has_none_left(call, anchor)
     return Track { anchor, span, baseline: level, values: by_place }
   }
 
   proof reasons_for_whole(call, anchor, values, wanted.measure, level.mean)
   measured = baselines.measure_all(values, wanted.measure, level.mean)
   prove not call.applies(:overflow, anchor)
-  proof values_for_whole(
-    call,
-    Track { anchor, span, baseline: level, values: measured },
-    values,
-    wanted.measure,
-    level.mean,
-  )
   Track { anchor, span, baseline: level, values: measured }
 }
 

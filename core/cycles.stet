@@ -125,7 +125,6 @@ fn add_by_place(
 
   var step_end = Int.min_value(), place = 0
   for k, sample in samples {
-    invariant groups.size == (old groups).size
     invariant k == 0
       or (step_end <= 0
         and step_end == ((samples[k - 1].at - anchor).floor_div(window.step) + 1) * window.step

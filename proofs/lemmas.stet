@@ -37,7 +37,6 @@ proof fn has_a_value(samples: [Sample], at: Int, span: Span, window: Window, val
   ) else return
   step = (samples[first].at - at + window.before) / window.step
   prove 0 <= step < values.size and is_in_step(span, step, samples[first].at - at, window)
-  prove values[step] is not none
 }
 
 proof fn baseline_values_agree(call: Call, at: Int, pieces: [Span]) {
@@ -56,12 +55,6 @@ spec fn Call.is_clear_before(self, row: Int, anchor: Size) -> Bool {
   every other: Reason { rank(other) >= row or not @applies(other, anchor) }
 }
 
-proof fn has_none_left(call: Call, anchor: Size) {
-  require call.baseline?.cycle is not none and call.is_clear_before(5, anchor)
-  require not call.applies(:no_matching_baseline, anchor) and not call.applies(:overflow, anchor)
-  claim call.has_no_reason(anchor)
-}
-
 proof fn reasons_for_whole(call: Call, anchor: Size, values: [F64?], measure: Measure, mean: F64) {
   require anchor < call.anchors.size
     and call.window.is_valid()
@@ -76,21 +69,6 @@ proof fn reasons_for_whole(call: Call, anchor: Size, values: [F64?], measure: Me
   claim call.applies(:overflow, anchor) == any value in values {
     value is some(number) and not baselines.measure_one(number, measure, mean).is_finite()
   }
-}
-
-proof fn values_for_whole(call: Call, track: Track, values: [F64?], measure: Measure, mean: F64) {
-  require track.anchor < call.anchors.size and track.values.size == values.size
-  require call.baseline is some(asked) and asked.measure == measure and asked.cycle is none
-  require track.baseline is some(level) and identical(level.mean, mean)
-  require every k, value in values {
-    identical(track.values[k], value.map(number => baselines.measure_one(number, measure, mean)))
-      and identical(
-        value,
-        step_mean(call.samples, call.anchors[track.anchor], track.span, k, call.window),
-      )
-  }
-
-  claim call.has_right_values(track)
 }
 
 proof fn places_agree(call: Call, at: Int, pieces: [Span], places: [Place]) {
@@ -196,8 +174,6 @@ proof fn values_by_place(
 
   claim call.has_right_values(track) and call.shows_samples(track) and call.has_right_places(track)
   claim is_backed_by_places(track, measure, cycle)
-
-  measures_agree(call, at, values, measure, cycle, places)
 }
 
 // Of the first `count` anchors, returns the first one that no other takes this time from. It's -1

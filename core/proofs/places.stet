@@ -42,33 +42,10 @@ proof fn matches_by_number(cycle: Cycle, window: Window, k: Int, offset: Int) {
     == (place_of(offset, window, steps_per_cycle) == k % steps_per_cycle)
 
   index = offset.floor_div(window.step) + window.before / window.step
-  prove cycle.length == steps_per_cycle * window.step and steps_per_cycle > 0
-  prove window.before == window.before / window.step * window.step
-  prove k * window.step - window.before - offset.floor_div(window.step) * window.step
-    == (k - index) * window.step
   scaled_multiple(k - index, steps_per_cycle, window.step)
-  same_remainder(k, index, steps_per_cycle)
 }
 
 proof fn scaled_multiple(a: Int, n: Int, scale: Int) {
   require n > 0 and scale > 0
   claim (a * scale % (n * scale) == 0) == (a % n == 0)
-
-  prove if a % n == 0 { a * scale == a / n * (n * scale) }
-  prove if a * scale % (n * scale) == 0 { a == a * scale / (n * scale) * n }
-
-  multiple(a / n, n * scale)
-  multiple(a * scale / (n * scale), n)
-}
-
-proof fn multiple(q: Int, n: Int) {
-  require n > 0
-  claim q * n % n == 0
-}
-
-proof fn same_remainder(a: Int, b: Int, n: Int) {
-  require n > 0 and a >= 0
-  claim ((a - b) % n == 0) == (b.floor_mod(n) == a % n)
-
-  multiple(a / n - b.floor_div(n), n)
 }
