@@ -1,7 +1,10 @@
 # Notes
 
 ## Open questions about the spec
-None.
+- Does "a few seconds at most" with a cycle cover long baselines that many anchors share? I took it
+  that it doesn't, as it doesn't without a cycle: each anchor still goes through its own baseline.
+  With 100,000 anchors under `:share`, each looking back over four weeks of a reading a minute, a call
+  takes 3 seconds without a cycle and 9 to 14 with one.
 
 ## Rules that must always hold
 1. A missing reading never counts as zero, whether in a window, a baseline or a summary. Nor does a

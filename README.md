@@ -67,8 +67,74 @@ Under `:midpoint` and `:drop` it has every time that it asks for, but for two ki
 The anchors' times alone decide this, so an excluded anchor still holds its window and its baseline.
 The mean and `min_readings` go by the readings that are left, and each of them weighs the same.
 
-The call fails if the window or the baseline is invalid, or if a value is infinite or NaN. Then
-`:not_finite` has the position of the first such reading.
+Take care over what a baseline holds. One that lies inside the window measures those readings partly
+or wholly against themselves, which pulls them toward no change. Under `:share`, a baseline includes
+the effects of any earlier events that fall in it.
+
+The call fails if the window, the baseline or its cycle is invalid, or if a value is infinite or NaN.
+Then `:not_finite` has the position of the first such reading.
+
+## Measuring a Saturday against Saturdays
+A weekly pattern can swamp the effect that you're looking for. Give the baseline a `cycle`, and each
+day is measured against the same weekday in it. The same goes for the hours of a day.
+
+```stet
+import shop/lineup { Baseline, Cycle, Reading, Window }
+
+fn main() {
+  // Each week starts on Monday, and the shop is shut on Sundays. Prices were cut on day 14.
+  sales = [
+    10.0, 20.0, 30.0, 40.0, 50.0, 90.0, 0.0,
+    10.0, 20.0, 30.0, 40.0, 50.0, 110.0, 0.0,
+    12.0, 24.0, 36.0, 48.0, 60.0, 120.0, 0.0,
+  ]
+
+  readings = List.filled_by(sales.size, day => Reading { at: day, value: sales[day] })
+  weekly = Cycle { length: 7, min_readings: 2 }
+
+  found = lineup.line_up(
+    readings,
+    [14],
+    Window { before: 0, after: 7, step: 1 },
+    :share,
+    Baseline { from: -14, to: 0, min_readings: 10, measure: :percent_change, cycle: weekly },
+  )
+
+  for track in found.used {
+    level = track.baseline else continue
+    for k, place in level.places {
+      usual = place.mean else continue
+      change = track.values[k].map(percent => "{percent}%") else "no value"
+      Console.print("day {found.offsets[k].offset}: {change} against {usual}")
+    }
+  }
+}
+```
+```text
+day 0: 20% against 10
+day 1: 20% against 20
+day 2: 20% against 30
+day 3: 20% against 40
+day 4: 20% against 50
+day 5: 20% against 100
+day 6: no value against 0
+```
+A cycle's `length` is in the unit of the times, and is a positive multiple of `step`. Its
+`min_readings` is at least 1. Otherwise the call fails with `:invalid_cycle`.
+
+Cut all time into steps, starting from the anchor and going both ways. Two steps have the same
+**place** if they're a whole number of cycles apart, and a reading has the place of its step. Each
+value is measured against the mean of the baseline's readings at its place, and each of those weighs
+the same. The baseline has the same times as without a cycle, and its ends may fall anywhere.
+
+A place can't be used if it has fewer readings than the cycle's `min_readings`. Under `:ratio` and
+`:percent_change`, it also can't if its mean is zero or less. The anchor then has no value at that
+place's steps and doesn't count at those offsets, but its other values stand. The baseline's own
+`min_readings` still goes by the whole baseline.
+
+The warnings above matter more with a cycle, since a place has few readings. If the baseline is just
+the week before the anchor, and the window has that week too, each of those days is measured wholly
+against itself and always shows no change. So end the baseline where the window starts, or earlier.
 
 ## What you get
 - `offsets` has each step's `offset`, the `count` of anchors with a value there, and a `summary` of
@@ -76,6 +142,9 @@ The call fails if the window or the baseline is invalid, or if a value is infini
 - `used` has each anchor's own `values`, the `span` of its window that it kept, and its `baseline`.
   That has the `count` and `mean` of its readings, and the `spans` of offsets that it could use. They
   come earliest first, none is empty, and no two touch. Under `:share` there's the one whole span.
+  With a cycle, its `places` has the `count` and `mean` of its readings at each offset's place, even
+  where that place can't be used or the step has no reading. With a count of 0, the mean is `none`.
+  Without a cycle, `places` is empty.
 - `excluded` has each other anchor and its `reason`. Anchors are named by their positions in your list.
 
 | Reason | When |
@@ -84,28 +153,32 @@ The call fails if the window or the baseline is invalid, or if a value is infini
 | `:overlaps(other)` | Under `:drop`, its window overlaps another's. |
 | `:no_readings` | The part of the window that it kept has no values. |
 | `:too_little_baseline(shortfall)` | Its baseline has fewer than `min_readings` values. |
-| `:baseline_not_positive(mean)` | A ratio or a percent change would divide by zero or less. |
+| `:baseline_not_positive(mean)` | Without a cycle, a ratio or a percent change would divide by zero or less. |
+| `:no_matching_baseline` | With a cycle, the window has readings, but none at a place that can be used. |
 | `:overflow` | A measured value is too large for an F64. |
 
 ## Memory and time
-Each step is counted as 96 bytes, and 16 more for each used anchor, so choose a step that suits your
-unit. If that comes to more than `max_bytes`, the call fails with `:too_large`. The limit is 4 GB
-unless you pass another, as in `max_bytes: 50_000_000`. A call may use about that much before it
-fails, besides what grows with the lists that you pass, so choose a limit that you can spare.
+Each step is counted as 96 bytes, and 16 more for each used anchor, or 48 with a cycle. So choose a
+step that suits your unit. If that comes to more than `max_bytes`, the call fails with `:too_large`.
+The limit is 4 GB unless you pass another, as in `max_bytes: 50_000_000`. A call may use about that
+much before it fails, besides what grows with the lists that you pass, so choose a limit that you can
+spare.
 
 Five million readings and 100,000 anchors with 60 steps each take about a second and 250 MB, unless
 they share many readings. That holds even if each baseline lies behind thousands of other anchors.
+With a cycle they take about a second and 350 MB, however long the cycle is.
 
 Under `:share`, each anchor adds up its whole window and baseline afresh, at about a billion readings
 a second. So 20,000 baselines that each reach back to the first of a million readings take 8 seconds,
-and twice as many of both take four times as long.
+and twice as many of both take four times as long. A cycle adds one more pass over each baseline, which
+makes such calls three to five times as slow.
 
 ## What's proved
 The claims are at the top of `line_up`, and terms.stet defines their terms. No call panics outside
 `summarize`, unless memory runs out. These hold whenever a call doesn't panic:
-- A call fails exactly when its window or baseline is invalid, a value isn't finite, or its result
-  would exceed `max_bytes` as counted above. The failure names something that's really wrong, and
-  `:not_finite` names the first such reading.
+- A call fails exactly when its window, baseline or cycle is invalid, a value isn't finite, or its
+  result would exceed `max_bytes` as counted above. The failure names something that's really wrong,
+  and `:not_finite` names the first such reading. A cycle is checked right after the baseline.
 - Every anchor is either used or listed with a reason, exactly once and in the order given.
 - An anchor is excluded exactly when a reason in the table is true of it, and it gets the first one
   that is. The anchor, the counts or the mean that a reason names are right too.
@@ -123,11 +196,16 @@ The claims are at the top of `line_up`, and terms.stet defines their terms. No c
   windows and their baselines.
 - The offsets are the window's steps. An anchor's value at one is the mean of exactly the readings
   in its part of that step that aren't missing, measured against its own baseline if it has one.
-  It's `none` exactly when there are no such readings.
+  It's `none` exactly when there are no such readings, or a cycle's place there can't be used.
+- With a cycle, a value is measured against the mean of all of its own baseline's readings at its
+  place, and no others. `places` has the count and the mean of those readings, for every offset.
+  No value comes from a place with too few readings, or from dividing by a mean of zero or less.
+- Every used anchor has at least one value.
 - An offset's count is the number of used anchors with a value there, and it has a summary exactly
   when that count isn't zero. `summarize` is given each of those values once, and nothing else.
 
-So no step, baseline or summary is ever given a zero in place of a missing reading.
+So no step, baseline or summary is ever given a zero in place of a missing reading, or of a
+value that couldn't be measured.
 
 Two more claims, on `measure_one`, cover the three measures:
 - A value above its baseline never shows as a fall, nor one below it as a rise.
@@ -138,12 +216,13 @@ Two more claims, on `measure_one`, cover the three measures:
 The proofs say which numbers are passed to the package's own `mean` and `summarize`, and not what
 those do with them. So these are only tested:
 - That a mean and a summary's figures are worked out correctly, from all of those numbers. That
-  includes the mean behind `:baseline_not_positive`.
+  includes the means behind `:baseline_not_positive` and a place that can't be used.
 - That a measure is accurate outside the sizes above, which includes when it gives `:overflow`.
 - That means and summaries are finite, and that the order of the readings doesn't change them.
 - That `summarize` never panics, as it would if a mean were NaN.
 - The wording of reasons and failures.
 - That near and distant baselines stay fast under `:midpoint` and `:drop`, at the size above.
+- That a cycle stays fast at that size, even if it's very long or its baselines are.
 
 The tests use examples, and compare generated cases with a slow model. They also move those cases to
 the ends of time, and stretch them to very long windows and baselines.

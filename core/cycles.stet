@@ -123,6 +123,7 @@ fn add_by_place(
     )
   }
 
+  // These describe the latest sample's step.
   var step_end = Int.min_value(), place = 0
   for k, sample in samples {
     invariant k == 0
