@@ -1,14 +1,13 @@
 # Notes
 
 ## Open questions about the spec
-- Does "a few seconds at most" with a cycle cover long baselines that many anchors share? I took it
-  that it doesn't, as it doesn't without a cycle: each anchor still goes through its own baseline.
-  With 100,000 anchors under `:share`, each looking back over four weeks of a reading a minute, a call
-  takes 3 seconds without a cycle and 9 to 14 with one.
+- Should a running total carry on past a step that has no value? The ticket doesn't say. I took it
+  that it doesn't, since skipping the step would count it as zero, against rule 1. So with a weekly
+  cycle and `:percent_change`, a shop that's shut on Sundays has no totals from the first Sunday on.
 
 ## Rules that must always hold
-1. A missing reading never counts as zero, whether in a window, a baseline or a summary. Nor does a
-   value that couldn't be measured.
+1. A missing reading never counts as zero, whether in a window, a baseline, a running total or a
+   summary. Nor does a value that couldn't be measured.
 2. Under `:midpoint` and `:drop`, no reading belongs to two anchors, in their windows or their
    baselines. None is lost by the midpoint's cut.
 3. Every anchor is either used or listed with its reason for exclusion, exactly once.
@@ -19,6 +18,8 @@
 8. A baseline loses a reading only to another anchor's window or an earlier anchor's baseline.
 9. With a cycle, a value is measured only against its own baseline's readings at its own place, and
    against all of them.
+10. A running total comes only from its own anchor's values, from offset 0 through its own offset.
+11. Asking for totals changes nothing else in the answer, unless the call is then too large.
 
 ## Other rules
 - Under `:midpoint` and `:drop`, a baseline has every time that it asks for, but for two kinds. One is
@@ -48,15 +49,25 @@
 - The midpoint is halfway between the anchors, and a tie goes to the later one. Only the overlap is
   divided, so a reading that one window alone covers stays in it.
 - Windows that only touch don't overlap, and a baseline that overlaps something drops no window.
-- A step's readings are averaged. No total is offered, since it would count a missing reading as zero.
+- A step's readings are averaged, and never added up, which would count a missing one as zero.
+- A running total is the sum of the anchor's values as the result gives them, but for rounding. So it
+  adds up the steps' means, measured if there's a baseline. There's none before offset 0.
+- An anchor's totals end at its first step from offset 0 that has no value, whether its readings are
+  missing, a midpoint cut it off or its place can't be used. They also end at the first total that's
+  too large for an F64. The anchor is still used, and a gap before offset 0 ends nothing.
+- Each offset has a count and a summary of the totals there, apart from those of the values.
 - A midpoint may fall inside a step. Each anchor then has the mean of the readings on its side.
 - Readings at the same time all count, toward a step's mean and toward `min_readings`.
 - Anchors at the same time are all used under `:share`, and all excluded under `:drop`.
 - If several reasons apply to an anchor, it gets the first in README.md's table.
 - Quartiles and the median interpolate linearly between neighboring values.
 - A result of more than 4 GB is refused, unless the caller raises `max_bytes`. With a cycle, each
-  step counts 48 bytes for each used anchor, in place of 16.
-- Long shared windows and baselines may take the time that README.md gives. Under `:midpoint` and
-  `:drop`, a baseline that lies behind thousands of other anchors takes about as long as a near one.
+  step counts 48 bytes for each used anchor, in place of 16. With totals, each step counts 96 more,
+  and 16 more for each used anchor, even before offset 0.
+- Long shared windows and baselines may take the time that README.md gives, with a cycle too. Under
+  `:midpoint` and `:drop`, a baseline that lies behind thousands of other anchors takes about as long
+  as a near one.
+- A window of a million steps takes a few seconds at most, with totals too. Without them, a call
+  spends no time or memory on each step's totals.
 - A very long cycle costs no more time or memory than a short one, and a baseline isn't gone through
   again for each step.
