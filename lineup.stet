@@ -14,6 +14,7 @@ import ./core/series { Sample }
 import ./core/spans
 import ./core/statistics
 import ./core/timeline { Event }
+import ./core/totals
 
 part terms, proofs/lemmas
 
@@ -44,6 +45,10 @@ pub data Track {
   span: Span,          // The part of the window that it kept, which is all of it unless it was cut.
   baseline: Level?,    // What its values were measured against, if a baseline was asked for.
   values: List<F64?>,  // One for each of the Lineup's offsets, and none where nothing was measured.
+
+  // If totals were asked for, each offset's sum of the values from offset 0 through it. It's none
+  // before offset 0, and from the first value that's missing or the first sum that overflows.
+  totals: List<F64?> = [],
 }
 
 pub data Exclusion { anchor: Size, reason: Reason }
@@ -74,7 +79,7 @@ const bytes_per_place = 32
 
 // Lines up the readings around each of the anchors' times. Neither list has to be in order. If a
 // step has several readings, their mean is the anchor's value there. `max_bytes` limits the memory
-// that the result's steps may take.
+// that the result's steps may take. `with_totals` adds running totals to the result.
 pub fn line_up(
   readings: [Reading],
   anchors: [Int],
@@ -82,6 +87,7 @@ pub fn line_up(
   overlap: Overlap,
   baseline: Baseline? = none,
   max_bytes: Int = default_max_bytes,
+  with_totals: Bool = false,
 ) -> Lineup fails Problem {
   spec call = Call { samples: series.samples_of(readings), anchors, window, overlap, baseline }
 
@@ -225,9 +231,15 @@ pub fn line_up(
     invariant used.sum(track => track.baseline?.places.size else 0)
       == if cycle is none { 0 } else { used.size * window.step_count() }
 
-    track = cut_track(samples, events, anchors, anchor, window, overlap, baseline) catch reason {
+    var track = cut_track(
+      samples, events, anchors, anchor, window, overlap, baseline,
+    ) catch reason {
       excluded.push(Exclusion { anchor, reason })
       continue
+    }
+
+    if with_totals {
+      track.totals = totals.running(track.values, window.before / window.step)
     }
 
     used.push(track)

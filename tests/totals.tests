@@ -1,0 +1,97 @@
+// Running totals, which add up each anchor's values from offset 0.
+import lineup { Baseline, Cycle, Lineup, Measure, Overlap, Reading, Window, line_up }
+import ./helpers { daily, days, rows }
+
+// A month of 10 a day, with events on days 10 and 20.
+fn sales() -> List<Reading> {
+  var values: List<F64?> = List.filled(30, 10.0)
+  for k, value in [15.0, 13.0, 11.0] { values[10 + k] = value }
+  for k, value in [18.0, 9.0, 12.0] { values[20 + k] = value }
+  daily(values)
+}
+
+fn week_before(measure: Measure) -> Baseline {
+  Baseline { from: -7, to: -2, min_readings: 1, measure }
+}
+
+fn totaled(
+  readings: [Reading],
+  anchors: [Int],
+  window: Window,
+  overlap: Overlap = :share,
+  baseline: Baseline? = none,
+) -> Lineup {
+  line_up(readings, anchors, window, overlap, baseline, with_totals: true)
+}
+
+// Shows each used anchor's totals, with a dash where it has none.
+fn total_rows(found: Lineup) -> List<Text> {
+  found.used.map(track => {
+    track.totals.map(total => total.map(number => "{number}") else "-").join(" ")
+  })
+}
+
+test "each anchor's values are added up from offset 0" {
+  found = totaled(sales(), [10, 20], days(2, 3), :share, week_before(:difference))
+  expect total_rows(found) == ["- - 5 8 9", "- - 8 7 9"]
+}
+
+test "totals add up the values that the result gives, by any measure or none" {
+  percent = totaled(sales(), [10, 20], days(2, 3), :share, week_before(:percent_change))
+  expect total_rows(percent) == ["- - 50 80 90", "- - 80 70 90"]
+  expect total_rows(totaled(sales(), [10, 20], days(2, 3))) == ["- - 15 28 39", "- - 18 27 39"]
+}
+
+test "a longer step adds its mean" {
+  found = totaled(sales(), [10], Window { before: 2, after: 4, step: 2 })
+  expect total_rows(found) == ["- 14 24.5"]
+}
+
+test "a window that ends at its anchor is used, and has no totals" {
+  expect total_rows(totaled(sales(), [10], Window { before: 2, after: 0, step: 2 })) == ["-"]
+}
+
+test "under the midpoint rule, each anchor adds up its own side" {
+  found = totaled(sales(), [10, 14], days(4, 2), :midpoint)
+  expect total_rows(found) == ["- - - - 15 28", "- - - - 10 20"]
+}
+
+test "with a cycle, totals add up what each step measures against its own place" {
+  cycle = Cycle { length: 10, min_readings: 1 }
+  baseline = Baseline { from: -14, to: 0, min_readings: 1, measure: :difference, cycle }
+  expect total_rows(totaled(sales(), [20], days(0, 3), :share, baseline)) == ["3 -1 0"]
+}
+
+test "totals end at one that's too large, even if a later one would fit" {
+  large = each(1e308, -1e308)
+  found = totaled(daily([large, large, -large]), [0], days(0, 3))
+  expect found.used[0].values == [large, large, -large]
+  expect found.used[0].totals == [large, none, none]
+}
+
+test "totals end at a missing reading, which would otherwise count as zero" {
+  found = totaled(daily([1.0, 0.0, none, 4.0, 8.0]), [0, 2, 3], days(1, 4))
+  expect rows(found) == ["0: - 1 0 - 4", "1: 0 - 4 8 -", "2: - 4 8 - -"]
+  expect total_rows(found) == ["- 1 1 - -", "- - - - -", "- 4 12 - -"]
+}
+
+test "totals end where a midpoint cuts the window" {
+  found = totaled(sales(), [10, 14], days(4, 4), :midpoint)
+  expect total_rows(found) == ["- - - - 15 28 - -", "- - - - 10 20 30 40"]
+}
+
+test "totals end at a place that can't be used" {
+  cycle = Cycle { length: 3, min_readings: 1 }
+  baseline = Baseline { from: -3, to: 0, min_readings: 1, measure: :ratio, cycle }
+  found = totaled(daily([2.0, 0.0, 2.0, 3.0, 0.0, 4.0]), [3], days(0, 3), :share, baseline)
+  expect rows(found) == ["0: 1.5 - 2"] and total_rows(found) == ["1.5 - -"]
+}
+
+test "values before offset 0 can't make a total overflow" {
+  expect total_rows(totaled(daily([1e308, 1e308, 1.0]), [2], days(2, 1))) == ["- - 1"]
+}
+
+test "there are no totals unless they're asked for" {
+  found = line_up(sales(), [10], days(2, 3), :share)
+  expect found.used[0].totals.is_empty()
+}
