@@ -33,7 +33,15 @@ pub type Window = spans.Window
 
 // `offsets` has every step of the window, earliest first. Each anchor is in either `used` or
 // `excluded`, which keep the order in which the anchors were given.
-pub data Lineup { offsets: List<Offset>, used: List<Track>, excluded: List<Exclusion> }
+pub data Lineup {
+  offsets: List<Offset>,
+  used: List<Track>,
+  excluded: List<Exclusion>,
+
+  // If totals were asked for, the same steps again, with the anchors' totals for their values.
+  // They're kept apart so that an Offset is no larger in a call without them.
+  totals: List<Offset> = [],
+}
 
 // The step that starts at `offset`. `count` anchors have a value there, and `summary` describes
 // those values. It's none if there aren't any.
@@ -252,7 +260,12 @@ pub fn line_up(
     nothing_is_lost(call, used, excluded)
   }
 
-  Lineup { offsets: summarize_offsets(used, window), used, excluded }
+  Lineup {
+    offsets: summarize_offsets(used, window),
+    totals: if with_totals { summarize_totals(used, window) } else { [] },
+    used,
+    excluded,
+  }
 }
 
 fn is_not_finite(reading: Reading) -> Bool {
@@ -378,8 +391,17 @@ fn summarize_offsets(tracks: [Track], window: Window) -> List<Offset> {
   claim summarizes_contributors(result, tracks)
 
   steps = window.steps()
-  List.filled_by(steps.size, k => {
-    values = tracks.filter_map(track => track.values[k])
-    Offset { offset: steps[k].from, count: values.size, summary: statistics.summarize(values) }
-  })
+  List.filled_by(steps.size, k => offset_for(steps[k], tracks.filter_map(track => track.values[k])))
+}
+
+fn summarize_totals(tracks: [Track], window: Window) -> List<Offset> {
+  proved require window.is_valid()
+  proved require every track in tracks { track.totals.size == window.step_count() }
+
+  steps = window.steps()
+  List.filled_by(steps.size, k => offset_for(steps[k], tracks.filter_map(track => track.totals[k])))
+}
+
+fn offset_for(step: Span, values: [F64]) -> Offset {
+  Offset { offset: step.from, count: values.size, summary: statistics.summarize(values) }
 }

@@ -1,6 +1,8 @@
 // Running totals, which add up each anchor's values from offset 0.
-import lineup { Baseline, Cycle, Lineup, Measure, Overlap, Reading, Window, line_up }
-import ./helpers { daily, days, rows }
+import lineup {
+  Baseline, Cycle, Lineup, Measure, Offset, Overlap, Reading, Summary, Window, line_up,
+}
+import ./helpers { counts, daily, days, rows }
 
 // A month of 10 a day, with events on days 10 and 20.
 fn sales() -> List<Reading> {
@@ -30,6 +32,10 @@ fn total_rows(found: Lineup) -> List<Text> {
     track.totals.map(total => total.map(number => "{number}") else "-").join(" ")
   })
 }
+
+fn total_counts(found: Lineup) -> List<Int> { found.totals.map(offset => Int(offset.count)) }
+
+fn medians(offsets: [Offset]) -> List<F64?> { offsets.map(offset => offset.summary?.median) }
 
 test "each anchor's values are added up from offset 0" {
   found = totaled(sales(), [10, 20], days(2, 3), :share, week_before(:difference))
@@ -93,5 +99,53 @@ test "values before offset 0 can't make a total overflow" {
 
 test "there are no totals unless they're asked for" {
   found = line_up(sales(), [10], days(2, 3), :share)
-  expect found.used[0].totals.is_empty()
+  expect found.used[0].totals.is_empty() and found.totals.is_empty()
+}
+
+test "each offset counts and summarizes its totals, and has none before offset 0" {
+  found = totaled(sales(), [10, 20], days(2, 3), :share, week_before(:difference))
+  expect found.totals.map(offset => offset.offset) == [-2, -1, 0, 1, 2]
+  expect total_counts(found) == [0, 0, 2, 2, 2] and counts(found) == [2, 2, 2, 2, 2]
+  expect medians(found.totals) == [none, none, 6.5, 7.5, 9.0]
+}
+
+test "the median of the totals isn't the total of the medians" {
+  found = totaled(sales(), [7, 10, 20], days(2, 3), :share, week_before(:difference))
+  expect total_rows(found)[0] == "- - 0 0 0"
+  expect medians(found.totals[2..]) == [5.0, 7.0, 9.0]
+  expect medians(found.offsets[2..]) == [5.0, 0.0, 1.0]
+  expect found.totals[3].summary == Summary {
+    mean: 5.0,
+    min: 0.0,
+    lower_quartile: 3.5,
+    median: 7.0,
+    upper_quartile: 7.5,
+    max: 8.0,
+  }
+}
+
+test "an anchor whose totals have ended counts only toward the values" {
+  found = totaled(daily([1.0, none, 2.0, 4.0, 8.0]), [0, 2], days(0, 3))
+  expect total_counts(found) == [2, 1, 1] and counts(found) == [2, 1, 2]
+  expect medians(found.totals) == [1.5, 6.0, 14.0]
+}
+
+test "excluded anchors have no totals" {
+  found = totaled(sales(), [10, 14], days(4, 2), :drop)
+  expect found.used.is_empty() and found.excluded.size == 2
+  expect total_counts(found) == [0, 0, 0, 0, 0, 0]
+  expect found.totals.all(offset => offset.summary is none)
+}
+
+test "totals that are further apart than a float can hold have a finite summary" {
+  half = F64(1).ldexp(1022)  // With a power of two, the quartiles need no rounding.
+  found = totaled(daily([half, half, -half, -half]), [0, 2], days(0, 2))
+  expect found.totals[1].summary == Summary {
+    mean: 0.0,
+    min: -2.0 * half,
+    lower_quartile: -half,
+    median: 0.0,
+    upper_quartile: half,
+    max: 2.0 * half,
+  }
 }
