@@ -80,7 +80,8 @@ Problem is Shown {
 pub const default_max_bytes = 4_000_000_000
 
 // The memory that each step takes, rounded up: for working out its Offset, and in each Track,
-// which has a Place beside each value if there's a cycle.
+// which has a Place beside each value if there's a cycle. Totals take a second Offset, and a second
+// value in each Track.
 const bytes_per_offset = 96
 const bytes_per_value = 16
 const bytes_per_place = 32
@@ -226,7 +227,7 @@ pub fn line_up(
   if readings.find_where(is_not_finite) is some(index) { fail :not_finite(index) }
 
   // Running out of memory would stop the caller's whole program.
-  if result_bytes(window, cycle, 0) > max_bytes { fail :too_large }
+  if result_bytes(window, cycle, with_totals, 0) > max_bytes { fail :too_large }
 
   samples = series.samples_of(readings)
   events = timeline.events_of(anchors)
@@ -251,7 +252,7 @@ pub fn line_up(
     }
 
     used.push(track)
-    if result_bytes(window, cycle, used.size) > max_bytes { fail :too_large }
+    if result_bytes(window, cycle, with_totals, used.size) > max_bytes { fail :too_large }
   }
 
   prove if overlap is not :drop {
@@ -275,11 +276,17 @@ fn is_not_finite(reading: Reading) -> Bool {
   reading.value is some(value) and not value.is_finite()
 }
 
-fn result_bytes(window: Window, cycle: Cycle?, track_count: Size) -> i128 {
+fn result_bytes(window: Window, cycle: Cycle?, with_totals: Bool, track_count: Size) -> i128 {
   require window.is_valid()
 
-  bytes_per_track = if cycle is none { bytes_per_value } else { bytes_per_value + bytes_per_place }
-  i128(window.step_count()) * (bytes_per_offset + bytes_per_track * track_count)
+  var per_step = bytes_per_offset, per_track = bytes_per_value
+  if cycle is not none { per_track += bytes_per_place }
+  if with_totals {
+    per_step += bytes_per_offset
+    per_track += bytes_per_value
+  }
+
+  i128(window.step_count()) * (per_step + per_track * track_count)
 }
 
 fn cut_track(
