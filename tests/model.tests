@@ -1,7 +1,8 @@
 // Compares the package with a slow model that asks about one reading and one anchor at a time, and
 // checks the rules in NOTES.md directly. The numbers are small so that windows often collide.
 import lineup {
-  Baseline, Cycle, Lineup, Measure, Offset, Overlap, Reading, Reason, Shortfall, Window, line_up,
+  Baseline, Cycle, Lineup, Measure, Offset, Overlap, Reading, Reason, Shortfall, Track, Window,
+  line_up,
 }
 
 type Time = Int where 0 <= it <= 24
@@ -52,6 +53,10 @@ fn Case.model(self) -> Model {
 }
 
 fn Model.run(self) -> Lineup { line_up(@readings, @anchors, @window, @overlap, @baseline) }
+
+fn Model.run_with_totals(self) -> Lineup {
+  line_up(@readings, @anchors, @window, @overlap, @baseline, with_totals: true)
+}
 
 fn Model.reaches(self, anchor: Int, time: Int) -> Bool {
   -@window.before <= time - @anchors[anchor] < @window.after
@@ -159,13 +164,22 @@ fn Model.values_for(self, anchor: Int) -> List<F64?> fails Reason {
   values.map(value => value.map(number => measured(number, baseline.measure, level)))
 }
 
+// Each total is added up afresh, and needs every value from offset 0 through its own.
+fn Model.totals_of(self, values: [F64?]) -> List<F64?> {
+  zero = @window.before / @window.step
+  List.filled_by(values.size, k => {
+    if k < zero { return none }
+    terms = values[zero..k + 1]
+    if terms.has(none) { none } else { terms.filter_map(value => value).sum() }
+  })
+}
+
 // The model rounds in a different order.
 fn is_close(actual: F64?, expected: F64?) -> Bool {
   if actual is some(a) and expected is some(b) { (a - b).abs() < 1e-9 } else { actual == expected }
 }
 
 fn expect_values_to_agree(model: Model) {
-  Window { before, after, step } = model.window
   found = model.run()
   var tracks = List<List<F64?>>(), excluded = 0
   for anchor in 0..model.anchors.size {
@@ -190,8 +204,23 @@ fn expect_values_to_agree(model: Model) {
   }
 
   expect found.used.size == tracks.size and found.excluded.size == excluded
-  expect found.offsets.size * step == before + after
-  for k, offset in found.offsets {
+  expect_summaries_of(tracks, found.offsets, model.window)
+
+  totals = tracks.map(values => model.totals_of(values))
+  totaled = model.run_with_totals()
+  for index, expected in totals {
+    actual = totaled.used[index].totals
+    expect actual.size == expected.size
+    for k, total in expected { expect is_close(actual[k], total) }
+  }
+
+  expect_summaries_of(totals, totaled.totals, model.window)
+}
+
+fn expect_summaries_of(tracks: [List<F64?>], offsets: [Offset], window: Window) {
+  Window { before, after, step } = window
+  expect offsets.size * step == before + after
+  for k, offset in offsets {
     column = tracks.filter_map(values => values[k]).sorted()
     middle = column[max(column.size - 1, 0) / 2..min(column.size / 2 + 1, column.size)]
     expect offset.offset == k * step - before and offset.count == column.size
@@ -349,4 +378,11 @@ test "the same events give the same result at either end of time" (case: Case) {
   readings = model.readings.map(each_one => Reading { ..each_one, at: each_one.at + shift })
   expect Model { ..model, readings, anchors: model.anchors.map(at => at + shift) }.run()
     == model.run()
+}
+
+test "asking for totals changes nothing else" (case: Case) {
+  model = case.model()
+  totaled = model.run_with_totals()
+  used = totaled.used.map(track => Track { ..track, totals: [] })
+  expect Lineup { ..totaled, used, totals: [] } == model.run()
 }
