@@ -34,6 +34,13 @@ fn main() {
       panic("a cycle of {length} took {cyclic}, against {plain} with none")
     }
   }
+
+  // Totals add one pass over each window, and not one for each step.
+  without_totals = time_of(() => check_long_windows(readings, with_totals: false))
+  totaled = time_of(() => check_long_windows(readings, with_totals: true))
+  if totaled > without_totals * 10 {
+    panic("totals took {totaled}, against {without_totals} without them")
+  }
 }
 
 fn time_of<E>(work: fn() fails E) -> Duration {
@@ -126,6 +133,23 @@ fn check_long_baselines(readings: [Reading], anchors: [Int], cycle: Cycle?) {
     count = if expected is none { 0 } else { anchor_count - 59 }
     if offset.count != count or offset.summary?.min != expected or offset.summary?.max != expected {
       panic("a long baseline is wrong at offset {offset.offset}")
+    }
+  }
+}
+
+// Each window has a million steps, and every 50 of them add up to 550.
+fn check_long_windows(readings: [Reading], with_totals: Bool) {
+  window = Window { before: 0, after: 1_000_000, step: 1 }
+  found = lineup.line_up(readings, [0, 50, 4_000_000], window, :share, with_totals: with_totals)
+  if found.totals.size != if with_totals { 1_000_000 } else { 0 } {
+    panic("a long window has {found.totals.size} totals")
+  }
+
+  for offset in found.totals {
+    steps = offset.offset + 1
+    total = F64(steps / 50 * 550 + steps % 50 * 10 + min(steps % 50, 10) * 5)
+    if offset.count != 3 or offset.summary?.min != total or offset.summary?.max != total {
+      panic("a long window has the wrong total at offset {offset.offset}")
     }
   }
 }
