@@ -108,7 +108,7 @@ pub fn line_up(
       or (baseline is some(asked) and not asked.is_valid())
       or call.has_invalid_cycle()
       or readings.any(is_not_finite)
-      or call.needs_more_than(max_bytes))
+      or call.needs_more_than(max_bytes, with_totals))
 
   // A refusal names what's wrong, and of the readings that aren't finite, it names the first.
   claim if fails :invalid_window { not window.is_valid() }
@@ -126,10 +126,10 @@ pub fn line_up(
       and asked.is_valid()
       and call.has_invalid_cycle())
 
-  claim if fails :too_large { call.needs_more_than(max_bytes) }
+  claim if fails :too_large { call.needs_more_than(max_bytes, with_totals) }
 
   // However long the window and however many the anchors, the result stays within the limit.
-  claim if succeeds { bytes_in(result.offsets, result.used) <= max_bytes }
+  claim if succeeds { bytes_in(result) <= max_bytes }
 
   // Every anchor is either used or excluded, exactly once.
   claim if succeeds { lists_each_once(result.used, result.excluded, anchors.size) }
@@ -220,6 +220,33 @@ pub fn line_up(
     }
   }
 
+  // There are no totals unless they're asked for.
+  claim if succeeds and not with_totals {
+    result.totals.is_empty() and every track in result.used { track.totals.is_empty() }
+  }
+
+  // From offset 0 on, an anchor's total is its previous one plus its own value there. It has none
+  // before that, or if either of those is missing, or if their sum overflows.
+  claim if succeeds and with_totals {
+    every track in result.used {
+      totals.add_up(track.totals, track.values, window.before / window.step)
+    }
+  }
+
+  // No total is infinite or NaN, or passes over a missing value as if it were zero.
+  claim if succeeds {
+    every track in result.used {
+      totals.skip_nothing(track.totals, track.values, window.before / window.step)
+    }
+  }
+
+  // Each step counts exactly the anchors that have a total there, and summarizes just those totals.
+  claim if succeeds and with_totals {
+    are_steps(result.totals, window)
+      and counts_totals(result.totals, result.used)
+      and summarizes_totals(result.totals, result.used)
+  }
+
   if not window.is_valid() { fail :invalid_window }
   if baseline is some(given) and not given.is_valid() { fail :invalid_baseline }
   cycle = baseline?.cycle
@@ -236,9 +263,16 @@ pub fn line_up(
     invariant overlap is :share
       or every track in used { stays_clear(track, anchors, events, window) }
     invariant used.size == call.usable_count(anchor)
+    invariant result_bytes(window, cycle, with_totals, used.size) <= max_bytes
     invariant lists_each_once(used, excluded, anchor)
+    invariant every track in used {
+      call.has_right_span(track) and call.has_right_baseline(track) and call.shows_samples(track)
+    }
+
     invariant used.sum(track => track.baseline?.places.size else 0)
       == if cycle is none { 0 } else { used.size * window.step_count() }
+    invariant used.sum(track => track.totals.size)
+      == if with_totals { used.size * window.step_count() } else { 0 }
 
     var track = cut_track(
       samples, events, anchors, anchor, window, overlap, baseline,
@@ -323,7 +357,9 @@ fn cut_track(
 
   claim if succeeds and overlap is not :share { stays_clear(result, anchors, events, window) }
   claim if succeeds {
-    result.anchor == anchor and result.values.size == window.step_count()
+    result.anchor == anchor
+      and result.values.size == window.step_count()
+      and result.totals.is_empty()
   }
 
   event = Event { anchor, at: anchors[anchor] }
@@ -404,6 +440,8 @@ fn summarize_offsets(tracks: [Track], window: Window) -> List<Offset> {
 fn summarize_totals(tracks: [Track], window: Window) -> List<Offset> {
   proved require window.is_valid()
   proved require every track in tracks { track.totals.size == window.step_count() }
+  claim are_steps(result, window) and counts_totals(result, tracks)
+  claim summarizes_totals(result, tracks)
 
   steps = window.steps()
   List.filled_by(steps.size, k => offset_for(steps[k], tracks.filter_map(track => track.totals[k])))

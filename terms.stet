@@ -3,10 +3,11 @@
 part of lineup
 
 // The memory that a result's steps take, as README.md counts it.
-spec fn bytes_in(offsets: [Offset], tracks: [Track]) -> Int {
-  96 * offsets.size
-    + 16 * tracks.sum(track => track.values.size)
-    + 32 * tracks.sum(track => track.baseline?.places.size else 0)
+spec fn bytes_in(found: Lineup) -> Int {
+  96 * (found.offsets.size + found.totals.size)
+    + 16 * found.used.sum(track => track.values.size)
+    + 16 * found.used.sum(track => track.totals.size)
+    + 32 * found.used.sum(track => track.baseline?.places.size else 0)
 }
 
 spec fn lists_each_once(used: [Track], excluded: [Exclusion], anchor_count: Int) -> Bool {
@@ -36,6 +37,22 @@ spec fn summarizes_contributors(offsets: [Offset], tracks: [Track]) -> Bool {
     identical(
       offset.summary,
       statistics.summarize(tracks.filter_map(track => try track.values.get(k))),
+    )
+  }
+}
+
+spec fn counts_totals(offsets: [Offset], tracks: [Track]) -> Bool {
+  every k, offset in offsets {
+    offset.count == tracks.count(track => track.totals.get(k) is some(total) and total is not none)
+      and (offset.summary is none) == (offset.count == 0)
+  }
+}
+
+spec fn summarizes_totals(offsets: [Offset], tracks: [Track]) -> Bool {
+  every k, offset in offsets {
+    identical(
+      offset.summary,
+      statistics.summarize(tracks.filter_map(track => try track.totals.get(k))),
     )
   }
 }
@@ -314,10 +331,11 @@ spec fn Call.usable_count(self, count: Int) -> Int {
   range_list(0, count).count(index => Size.of(index) is some(anchor) and @has_no_reason(anchor))
 }
 
-spec fn Call.needs_more_than(self, bytes: Int) -> Bool {
-  per_anchor = if @baseline?.cycle is none { 16 } else { 48 }
+spec fn Call.needs_more_than(self, bytes: Int, with_totals: Bool) -> Bool {
+  per_step = if with_totals { 192 } else { 96 }
+  per_anchor = (if @baseline?.cycle is none { 16 } else { 48 }) + if with_totals { 16 } else { 0 }
   @window.is_valid()
-    and @window.step_count() * (96 + per_anchor * @usable_count(@anchors.size)) > bytes
+    and @window.step_count() * (per_step + per_anchor * @usable_count(@anchors.size)) > bytes
 }
 
 // If a time is in any anchor's window, then a used anchor keeps it, or else it's in the window of
