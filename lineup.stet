@@ -247,6 +247,10 @@ pub fn line_up(
       and summarizes_totals(result.totals, result.used)
   }
 
+  // Totals aside, each anchor comes out as it does from `cut_track`, which knows nothing of them.
+  // `totals_change_nothing_else` rests on this.
+  claim if succeeds { call.is_as_cut(result.used, result.excluded, anchors.size) }
+
   if not window.is_valid() { fail :invalid_window }
   if baseline is some(given) and not given.is_valid() { fail :invalid_baseline }
   cycle = baseline?.cycle
@@ -265,6 +269,7 @@ pub fn line_up(
     invariant used.size == call.usable_count(anchor)
     invariant result_bytes(window, cycle, with_totals, used.size) <= max_bytes
     invariant lists_each_once(used, excluded, anchor)
+    invariant call.is_as_cut(used, excluded, anchor)
     invariant every track in used {
       call.has_right_span(track) and call.has_right_baseline(track) and call.shows_samples(track)
     }
@@ -295,11 +300,37 @@ pub fn line_up(
     nothing_is_lost(call, used, excluded)
   }
 
+  proof all_are_apart(call, events, used)
+
   Lineup {
     offsets: summarize_offsets(used, window),
     totals: if with_totals { summarize_totals(used, window) } else { [] },
     used,
     excluded,
+  }
+}
+
+// If a call succeeds both with totals and without, the two answers differ only by the totals.
+pub proof fn totals_change_nothing_else(
+  readings: [Reading],
+  anchors: [Int],
+  window: Window,
+  overlap: Overlap,
+  baseline: Baseline?,
+  max_bytes: Int,
+) {
+  claim if line_up(readings, anchors, window, overlap, baseline, max_bytes) returns plain
+      and line_up(readings, anchors, window, overlap, baseline, max_bytes, true) returns totaled {
+    identical(plain.offsets, totaled.offsets)
+      and identical(plain.excluded, totaled.excluded)
+      and identical(plain.used, totaled.used.map(track => without_totals(track)))
+  }
+
+  if line_up(readings, anchors, window, overlap, baseline, max_bytes) returns plain
+      and line_up(readings, anchors, window, overlap, baseline, max_bytes, true) returns totaled {
+    call = Call { samples: series.samples_of(readings), anchors, window, overlap, baseline }
+    cuts_agree(call, plain, totaled)
+    offsets_agree(window, plain, totaled)
   }
 }
 

@@ -328,7 +328,7 @@ spec fn Call.has_no_reason(self, anchor: Size) -> Bool {
 
 // How many of the first `count` anchors have no reason to be excluded.
 spec fn Call.usable_count(self, count: Int) -> Int {
-  range_list(0, count).count(index => Size.of(index) is some(anchor) and @has_no_reason(anchor))
+  range_list(0, count).count(index => @is_usable(index))
 }
 
 spec fn Call.needs_more_than(self, bytes: Int, with_totals: Bool) -> Bool {
@@ -353,4 +353,45 @@ spec fn Call.accounts_for(self, time: Int, used: [Track], excluded: [Exclusion])
         and @anchors.get(left_out.anchor) is some(at)
         and @window.reaches(time - at)
     }
+}
+
+spec fn without_totals(track: Track) -> Track { Track { ..track, totals: [] } }
+
+// Whether these are what `cut_track` gives for the first `count` anchors, but for their totals.
+spec fn Call.is_as_cut(self, used: [Track], excluded: [Exclusion], count: Int) -> Bool {
+  used.map(track => Int(track.anchor)) == range_list(0, count).filter(index => @is_usable(index))
+    and excluded.map(left_out => Int(left_out.anchor))
+      == range_list(0, count).filter(index => not @is_usable(index))
+    and (every track in used { @cuts(without_totals(track)) })
+    and every left_out in excluded { @leaves_out(left_out) }
+}
+
+spec fn Call.is_usable(self, index: Int) -> Bool {
+  Size.of(index) is some(anchor) and @has_no_reason(anchor)
+}
+
+spec fn Call.cuts(self, track: Track) -> Bool {
+  events = timeline.events_of(@anchors)
+  @can_cut(track.anchor)
+    and cut_track(
+      @samples, events, @anchors, track.anchor, @window, @overlap, @baseline,
+    ) returns cut
+    and identical(cut, track)
+}
+
+spec fn Call.leaves_out(self, left_out: Exclusion) -> Bool {
+  events = timeline.events_of(@anchors)
+  @can_cut(left_out.anchor)
+    and cut_track(
+      @samples, events, @anchors, left_out.anchor, @window, @overlap, @baseline,
+    ) fails reason
+    and identical(reason, left_out.reason)
+}
+
+spec fn Call.can_cut(self, anchor: Size) -> Bool {
+  anchor < @anchors.size
+    and series.is_in_order(@samples)
+    and @window.is_valid()
+    and (if @baseline is some(asked) { asked.is_valid() })
+    and not @has_invalid_cycle()
 }

@@ -221,3 +221,55 @@ proof fn nothing_is_lost(call: Call, used: [Track], excluded: [Exclusion]) {
     if anchor >= 0 { is_listed(used, excluded, call.anchors.size, anchor) }
   }
 }
+
+proof fn cuts_agree(call: Call, plain: Lineup, totaled: Lineup) {
+  require call.is_as_cut(plain.used, plain.excluded, call.anchors.size)
+  require call.is_as_cut(totaled.used, totaled.excluded, call.anchors.size)
+  require every track in plain.used { track.totals.is_empty() }
+  claim identical(plain.excluded, totaled.excluded)
+  claim identical(plain.used, totaled.used.map(track => without_totals(track)))
+
+  prove plain.used.size == totaled.used.size and plain.excluded.size == totaled.excluded.size
+  prove every k, track in plain.used { track.anchor == totaled.used[k].anchor }
+  prove every k, left_out in plain.excluded { left_out.anchor == totaled.excluded[k].anchor }
+  prove every k, track in plain.used { identical(track, without_totals(totaled.used[k])) }
+  prove every k, left_out in plain.excluded { identical(left_out, totaled.excluded[k]) }
+}
+
+proof fn offsets_agree(window: Window, plain: Lineup, totaled: Lineup) {
+  require identical(plain.used, totaled.used.map(track => without_totals(track)))
+  require are_steps(plain.offsets, window) and are_steps(totaled.offsets, window)
+  require counts_contributors(plain.offsets, plain.used)
+    and counts_contributors(totaled.offsets, totaled.used)
+  require summarizes_contributors(plain.offsets, plain.used)
+    and summarizes_contributors(totaled.offsets, totaled.used)
+  claim identical(plain.offsets, totaled.offsets)
+
+  prove every k, offset in plain.offsets { identical(offset, totaled.offsets[k]) } by {
+    columns_agree(totaled.used, k)
+  }
+}
+
+proof fn columns_agree(tracks: [Track], k: Int) {
+  spec plain = tracks.map(track => without_totals(track))
+  claim identical(
+    plain.filter_map(track => try track.values.get(k)),
+    tracks.filter_map(track => try track.values.get(k)),
+  )
+  claim plain.count(track => track.values.get(k) is some(value) and value is not none)
+    == tracks.count(track => track.values.get(k) is some(value) and value is not none)
+}
+
+proof fn all_are_apart(call: Call, events: [Event], used: [Track]) {
+  require timeline.lists_all(events, call.anchors) and call.window.is_valid()
+  require if call.baseline is some(asked) { asked.is_valid() }
+  require every track in used {
+    call.has_right_span(track) and call.has_right_baseline(track)
+  }
+
+  require call.overlap is :share
+    or every track in used { stays_clear(track, call.anchors, events, call.window) }
+  claim call.overlap is :share or every a in used {
+    every b in used { a.anchor == b.anchor or are_apart(a, b, call.anchors) }
+  }
+}
