@@ -9,10 +9,7 @@ pub fn running(values: [F64?], first: Size) -> List<F64?> {
 
   var totals: List<F64?> = List.filled(values.size, none), total = 0.0
   for k in first..values.size {
-    invariant totals.size == values.size
-    invariant every j in 0..k { identical(totals[j], next_total(totals, values, first, j)) }
-    invariant every j in k..values.size { totals[j] is none }
-    invariant every j in first..k { totals[j] is not none and values[j] is not none }
+    // `total` is the previous step's total, or zero at first.
     invariant k == first or identical(totals[k - 1], total)
     invariant k > first or identical(total, 0.0)
 

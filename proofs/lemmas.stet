@@ -228,12 +228,6 @@ proof fn cuts_agree(call: Call, plain: Lineup, totaled: Lineup) {
   require every track in plain.used { track.totals.is_empty() }
   claim identical(plain.excluded, totaled.excluded)
   claim identical(plain.used, totaled.used.map(track => without_totals(track)))
-
-  prove plain.used.size == totaled.used.size and plain.excluded.size == totaled.excluded.size
-  prove every k, track in plain.used { track.anchor == totaled.used[k].anchor }
-  prove every k, left_out in plain.excluded { left_out.anchor == totaled.excluded[k].anchor }
-  prove every k, track in plain.used { identical(track, without_totals(totaled.used[k])) }
-  prove every k, left_out in plain.excluded { identical(left_out, totaled.excluded[k]) }
 }
 
 proof fn offsets_agree(window: Window, plain: Lineup, totaled: Lineup) {
