@@ -136,6 +136,66 @@ The warnings above matter more with a cycle, since a place has few readings. If 
 the week before the anchor, and the window has that week too, each of those days is measured wholly
 against itself and always shows no change. So end the baseline where the window starts, or earlier.
 
+## Running totals
+How many extra sales has a price cut brought by day 3? Adding up the medians gives the wrong figure.
+Pass `with_totals: true`, and each anchor's own values are added up first, and then summarized.
+
+```stet
+import shop/lineup { Baseline, Reading, Window }
+
+fn main() {
+  // Prices were cut on days 2, 8 and 14. The figure for day 16 was lost.
+  sales: List<F64?> = [
+    10.0, 10.0, 19.0, 11.0, 11.0, 12.0,
+    10.0, 10.0, 12.0, 18.0, 13.0, 11.0,
+    10.0, 10.0, 11.0, 12.0, none, 14.0,
+  ]
+
+  readings = List.filled_by(sales.size, day => Reading { at: day, value: sales[day] })
+
+  found = lineup.line_up(
+    readings,
+    [2, 8, 14],
+    Window { before: 2, after: 4, step: 1 },
+    :share,
+    Baseline { from: -2, to: 0, min_readings: 2, measure: :difference },
+    with_totals: true,
+  )
+
+  for day in found.totals {
+    summary = day.summary else continue
+    Console.print("by day {day.offset}: {summary.median} extra sales, from {day.count}")
+  }
+
+  for track in found.used {
+    totals = track.totals.filter_map(total => total).map(total => "{total}")
+    Console.print("anchor {track.anchor}: {totals.join(", ")}")
+  }
+}
+```
+```text
+by day 0: 2 extra sales, from 3
+by day 1: 10 extra sales, from 3
+by day 2: 12 extra sales, from 2
+by day 3: 13.5 extra sales, from 2
+anchor 0: 9, 10, 11, 13
+anchor 1: 2, 10, 13, 14
+anchor 2: 1, 3
+```
+An anchor's total at an offset is the sum of its `values` from offset 0 through that one, but for
+rounding. So it's measured if there's a baseline, and a step with several readings adds their mean.
+There are no totals before offset 0.
+
+**An anchor's totals end at its first step from offset 0 that has no value,** since carrying on would
+count that step as zero. Its readings may be missing, a midpoint may have cut it off, or its place in
+a cycle may be one that can't be used, such as a shut Sunday under `:percent_change`. They also end at
+the first total that's too large for an F64. The anchor is still used, and its values stand. So later
+totals may come from fewer anchors, which `count` shows.
+
+**A sum of daily percent changes isn't the percent change for the week.** Seven days that are each up
+10% add up to 70, though the week is up 10%. Nor is a sum of ratios the week's ratio. For extra sales,
+use `:difference`.
+
 ## What you get
 - `offsets` has each step's `offset`, the `count` of anchors with a value there, and a `summary` of
   those values: the mean, median, quartiles, minimum and maximum. With no values, it's `none`.
@@ -146,6 +206,9 @@ against itself and always shows no change. So end the baseline where the window 
   where that place can't be used or the step has no reading. With a count of 0, the mean is `none`.
   Without a cycle, `places` is empty.
 - `excluded` has each other anchor and its `reason`. Anchors are named by their positions in your list.
+- With totals, each of `used` has its `totals`, one beside each of its `values`, and `none` where it
+  has no total. The result's own `totals` has the same steps as `offsets`, each with the `count` of
+  anchors that have a total there and a `summary` of those totals. Without totals, both are empty.
 
 | Reason | When |
 |-|-|
@@ -158,15 +221,20 @@ against itself and always shows no change. So end the baseline where the window 
 | `:overflow` | A measured value is too large for an F64. |
 
 ## Memory and time
-Each step is counted as 96 bytes, and 16 more for each used anchor, or 48 with a cycle. So choose a
-step that suits your unit. If that comes to more than `max_bytes`, the call fails with `:too_large`.
+Each step is counted as 96 bytes, and 16 more for each used anchor, or 48 with a cycle. With totals,
+it counts another 96, and another 16 for each used anchor. So choose a step that suits your unit.
+If that comes to more than `max_bytes`, the call fails with `:too_large`.
 The limit is 4 GB unless you pass another, as in `max_bytes: 50_000_000`. A call may use about that
 much before it fails, besides what grows with the lists that you pass, so choose a limit that you can
 spare.
 
 Five million readings and 100,000 anchors with 60 steps each take about a second and 250 MB, unless
 they share many readings. That holds even if each baseline lies behind thousands of other anchors.
-With a cycle they take about a second and 350 MB, however long the cycle is.
+With a cycle they take about a second and 350 MB, however long the cycle is. Totals add about a
+tenth of a second and 60 MB.
+
+A window of a million steps, each with a reading, takes about a sixth of a second for each anchor.
+Totals make that at most about a third longer.
 
 Under `:share`, each anchor adds up its whole window and baseline afresh, at about a billion readings
 a second. So 20,000 baselines that each reach back to the first of a million readings take 8 seconds,
@@ -174,8 +242,9 @@ and twice as many of both take four times as long. A cycle adds one more pass ov
 makes such calls three to five times as slow.
 
 ## What's proved
-The claims are at the top of `line_up`, and terms.stet defines their terms. No call panics outside
-`summarize`, unless memory runs out. These hold whenever a call doesn't panic:
+The claims are at the top of `line_up` and of `totals_change_nothing_else`, and terms.stet and
+core/totals.stet define their terms. No call panics outside `summarize`, unless memory runs out.
+These hold whenever a call doesn't panic:
 - A call fails exactly when its window, baseline or cycle is invalid, a value isn't finite, or its
   result would exceed `max_bytes` as counted above. The failure names something that's really wrong,
   and `:not_finite` names the first such reading. A cycle is checked right after the baseline.
@@ -203,8 +272,15 @@ The claims are at the top of `line_up`, and terms.stet defines their terms. No c
 - Every used anchor has at least one value.
 - An offset's count is the number of used anchors with a value there, and it has a summary exactly
   when that count isn't zero. `summarize` is given each of those values once, and nothing else.
+- An anchor's total at offset 0 is its value there, and each later one is its previous total plus its
+  own value, as floats add. It's `none` exactly before offset 0, and from the first missing value or
+  the first sum that overflows. No total is infinite or NaN.
+- The result's `totals` has the window's steps. Each counts the used anchors with a total there, and
+  has a summary exactly when that count isn't zero. `summarize` is given just those totals, once each.
+- There are no totals unless they're asked for. Asking for them changes nothing else in the answer,
+  unless the call is then too large.
 
-So no step, baseline or summary is ever given a zero in place of a missing reading, or of a
+So no step, baseline, total or summary is ever given a zero in place of a missing reading, or of a
 value that couldn't be measured.
 
 Two more claims, on `measure_one`, cover the three measures:
@@ -223,8 +299,10 @@ those do with them. So these are only tested:
 - The wording of reasons and failures.
 - That near and distant baselines stay fast under `:midpoint` and `:drop`, at the size above.
 - That a cycle stays fast at that size, even if it's very long or its baselines are.
+- That totals stay fast over a window of a million steps.
 
 The tests use examples, and compare generated cases with a slow model. They also move those cases to
 the ends of time, and stretch them to very long windows and baselines.
 
 That a measured value is finite is checked on every call, and its anchor is excluded if it isn't.
+Each total is checked in the same way, and the anchor's totals end at one that isn't finite.
