@@ -242,64 +242,77 @@ and twice as many of both take four times as long. A cycle adds one more pass ov
 makes such calls three to five times as slow.
 
 ## What's proved
-The claims are at the top of `line_up` and of `totals_change_nothing_else`, and terms.stet and
-core/totals.stet define their terms. No call panics outside `summarize`, unless memory runs out.
-These hold whenever a call doesn't panic:
+`line_up` never panics, unless memory runs out or a summary's arithmetic goes wrong. The rules below
+hold for every call that doesn't panic, and they share one gap. The proofs say exactly which numbers go
+into each mean and each summary, but **the arithmetic of means and summaries is only tested.**
+
+**Failures**
 - A call fails exactly when its window, baseline or cycle is invalid, a value isn't finite, or its
-  result would exceed `max_bytes` as counted above. The failure names something that's really wrong,
-  and `:not_finite` names the first such reading. A cycle is checked right after the baseline.
+  bytes, counted as above, would exceed `max_bytes`. The memory that it really uses was only measured.
+- The failure names something that's really wrong, and `:not_finite` names the first such reading.
+  You get `:invalid_cycle` exactly when the cycle is invalid and the window and baseline aren't.
+
+**Anchors**
 - Every anchor is either used or listed with a reason, exactly once and in the order given.
 - An anchor is excluded exactly when a reason in the table is true of it, and it gets the first one
-  that is. The anchor, the counts or the mean that a reason names are right too.
-- A used anchor's span is its whole window, except that `:midpoint` takes out just the times that go
-  to another anchor by that rule.
-- Under `:share` and `:midpoint`, no reading in any window is lost. It's in a used anchor's span, or
-  in the window of an anchor that was excluded over its baseline or for overflow.
-- A baseline's spans cover exactly what was asked for, less the two kinds of time above unless windows
-  are shared. They come earliest first, none is empty, and no two touch. Its count and its mean come
-  from exactly the readings there that aren't missing.
-- A used anchor's baseline loses a time only to another anchor's window or an earlier anchor's
-  baseline. One that reaches the start of its own window, or into it, goes back no further than the
-  end of the previous window, unless windows are shared.
-- Under `:midpoint` and `:drop`, no time is in the spans of two used anchors, counting both their
-  windows and their baselines.
-- The offsets are the window's steps. An anchor's value at one is the mean of exactly the readings
-  in its part of that step that aren't missing, measured against its own baseline if it has one.
-  It's `none` exactly when there are no such readings, or a cycle's place there can't be used.
+  that is. The other anchor, the counts or the mean that a reason names are right too.
+- Every used anchor has at least one value.
+
+**Windows and baselines**
+- A used anchor keeps its whole window, less just the times that `:midpoint` gives to another anchor.
+- Under `:share` and `:midpoint`, every reading in any window is either kept by a used anchor, or is
+  in the window of one that was excluded over its baseline or for overflow. So it may still give no
+  value, if its anchor is excluded or its place in a cycle can't be used.
+- Under `:midpoint` and `:drop`, no time belongs to two used anchors, in their windows or their
+  baselines.
+- Under `:share`, a baseline has every time that it asks for. Under `:midpoint` and `:drop`, it loses
+  just the two kinds in "What you pass", and so only to another anchor's window or an earlier anchor's
+  baseline. Under those two rules, a baseline that touches or overlaps its own window goes back no
+  further than the end of the previous window.
+- A baseline's count and mean come from exactly the readings in its spans that aren't missing. The
+  spans come earliest first, none is empty, and no two touch.
+
+**Values and summaries**
+- The offsets are the window's steps. An anchor's value at one is the mean of the readings that it
+  kept in that step, leaving out missing ones, measured against its own baseline if it has one.
+  It's `none` exactly when there are no such readings, or its place in a cycle can't be used.
 - With a cycle, a value is measured against the mean of all of its own baseline's readings at its
   place, and no others. `places` has the count and the mean of those readings, for every offset.
   No value comes from a place with too few readings, or from dividing by a mean of zero or less.
-- Every used anchor has at least one value.
-- An offset's count is the number of used anchors with a value there, and it has a summary exactly
-  when that count isn't zero. `summarize` is given each of those values once, and nothing else.
+- A value above its baseline never shows as a fall, nor one below it as a rise.
+- A difference, a ratio or a percent change is right but for rounding. Undoing it gives the value back,
+  to within 1e-14 times the sum of the value's size and the baseline's, plus 1e-50. That's for sizes
+  up to 1e25, and a baseline of at least 1e-25 if it's divided by.
+- An offset's count is the number of used anchors with a value there. It has a summary exactly when
+  that count isn't zero, made from each of those values once and from nothing else.
+
+**Running totals**
 - An anchor's total at offset 0 is its value there, and each later one is its previous total plus its
-  own value, as floats add. It's `none` exactly before offset 0, and from the first missing value or
-  the first sum that overflows. No total is infinite or NaN.
-- The result's `totals` has the window's steps. Each counts the used anchors with a total there, and
-  has a summary exactly when that count isn't zero. `summarize` is given just those totals, once each.
+  own value. Each addition rounds, so the values 1e16, 1 and -1e16 end with a total of 0.
+- A total is `none` exactly before offset 0, and from the first missing value or the first sum that
+  overflows. So none is infinite or NaN.
+- The result's `totals` has the window's steps. Each counts and summarizes the anchors' totals there,
+  just as an offset does their values.
 - There are no totals unless they're asked for. Asking for them changes nothing else in the answer,
   unless the call is then too large.
 
 So no step, baseline, total or summary is ever given a zero in place of a missing reading, or of a
 value that couldn't be measured.
 
-Two more claims, on `measure_one`, cover the three measures:
-- A value above its baseline never shows as a fall, nor one below it as a rise.
-- Undoing a measure gives the value back, to within 1e-14 of its size and the baseline's together,
-  plus 1e-50. That's for sizes up to 1e25, and a baseline of at least 1e-25 if it's divided by.
+The claims are at the top of `line_up` and `totals_change_nothing_else` in lineup.stet, and of
+`measure_one` in core/baselines.stet. Their terms are in terms.stet and core/.
 
 ## What's only tested
-The proofs say which numbers are passed to the package's own `mean` and `summarize`, and not what
-those do with them. So these are only tested:
-- That a mean and a summary's figures are worked out correctly, from all of those numbers. That
-  includes the means behind `:baseline_not_positive` and a place that can't be used.
-- That a measure is accurate outside the sizes above, which includes when it gives `:overflow`.
+- That a mean and a summary's figures are worked out correctly. That includes the means behind
+  `:baseline_not_positive` and a place that can't be used.
 - That means and summaries are finite, and that the order of the readings doesn't change them.
-- That `summarize` never panics, as it would if a mean were NaN.
+- That working out a summary never panics, as it would if a mean were NaN.
+- That a measure is accurate outside the sizes above, which includes when it gives `:overflow`.
 - The wording of reasons and failures.
-- That near and distant baselines stay fast under `:midpoint` and `:drop`, at the size above.
+- That 100,000 anchors of up to 60 steps stay fast under `:midpoint` and `:drop`, with near or distant
+  baselines.
 - That a cycle stays fast at that size, even if it's very long or its baselines are.
-- That totals stay fast over a window of a million steps.
+- That totals stay fast over a window of a million steps, with three anchors.
 
 The tests use examples, and compare generated cases with a slow model. They also move those cases to
 the ends of time, and stretch them to very long windows and baselines.
