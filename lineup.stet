@@ -179,6 +179,11 @@ pub fn line_up(
     every track in result.used { is_backed_by_places(track, asked.measure, given) }
   }
 
+  // No ratio or percent change is taken against what rounding left of readings that cancel.
+  claim if succeeds and baseline is some(asked) and asked.measure is not :difference {
+    every track in result.used { call.divides_by_no_zero(track) }
+  }
+
   // No anchor passes for used while it adds nothing to any offset.
   claim if succeeds {
     every track in result.used {

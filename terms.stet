@@ -182,6 +182,22 @@ spec fn is_backed_by_places(track: Track, measure: Measure, cycle: Cycle) -> Boo
   }
 }
 
+// Whatever a value was measured against, the mean that the track reports for it isn't dwarfed by
+// one of its own readings. This doesn't depend on the reasons, or on which places can be used.
+spec fn Call.divides_by_no_zero(self, track: Track) -> Bool {
+  at = @anchors.get(track.anchor) else return false
+  level = track.baseline else return false
+  if @baseline?.cycle is none {
+    return not statistics.is_dwarfed(level.mean, @baseline_values(at))
+  }
+
+  every k, value in track.values {
+    value is none
+      or (level.places.get(k)?.mean is some(mean)
+        and not statistics.is_dwarfed(mean, @place_values(at, k)))
+  }
+}
+
 // If an anchor's baseline does without a time that it asks for, then another anchor's window
 // reaches that time, or an earlier anchor asks for it too. This doesn't depend on where cuts fall.
 spec fn Call.loses_only_to_others(self, track: Track) -> Bool {
@@ -239,11 +255,15 @@ spec fn Call.applies(self, reason: Reason, anchor: Size) -> Bool {
       and short.found == @baseline_values(at).size
       and short.needed == asked.min_readings
       and short.found < short.needed
-    :baseline_not_positive(mean) => @baseline is some(asked)
+    :baseline_not_positive(named) => @baseline is some(asked)
       and asked.cycle is none
       and asked.measure is not :difference
-      and identical(statistics.mean(@baseline_values(at)), mean)
-      and mean <= 0.0
+      and statistics.mean(@baseline_values(at)) is some(mean)
+      and identical(
+        named,
+        if statistics.is_dwarfed(mean, @baseline_values(at)) { 0.0 } else { mean },
+      )
+      and named <= 0.0
     :no_matching_baseline => @baseline?.cycle is not none
       and @window.is_valid()
       and (any sample in @samples { @keeps(at, sample.at - at) })
@@ -282,9 +302,11 @@ spec fn Call.usable_mean(self, at: Int, k: Int) -> F64? {
   opaque
   asked = try @baseline
   cycle = try asked.cycle
-  mean = try statistics.mean(@place_values(at, k))
-  if @place_values(at, k).size < cycle.min_readings { return none }
-  if asked.measure is :ratio | :percent_change and mean <= 0.0 { none } else { mean }
+  values = @place_values(at, k)
+  mean = try statistics.mean(values)
+  if values.size < cycle.min_readings { return none }
+  is_above_zero = not (mean <= 0.0 or statistics.is_dwarfed(mean, values))
+  if asked.measure is :difference or is_above_zero { mean } else { none }
 }
 
 spec fn Call.can_measure(self, at: Int, k: Int) -> Bool {

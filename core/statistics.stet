@@ -37,6 +37,11 @@ fn mean_unless_overflow(values: [F64]) -> F64 {
   estimate + total.value() / count
 }
 
+// Whether a mean's size is at most 1e-12 times the largest size among the values.
+pub spec fn is_dwarfed(average: F64, values: [F64]) -> Bool {
+  any value in values { average.abs() * 1e12 <= value.abs() }
+}
+
 // Returns none if there are no values.
 pub fn summarize(values: [F64]) -> Summary? {
   claim (result is none) == values.is_empty()

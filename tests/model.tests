@@ -114,6 +114,13 @@ fn average(values: [F64]) -> F64? {
   if values.is_empty() { none } else { values.sum() / F64(values.size) }
 }
 
+// The mean as a ratio or a percent change sees it.
+fn divisor(values: [F64]) -> F64? {
+  level = try average(values)
+  largest = try values.map(value => value.abs()).max()
+  if level.abs() <= 1e-12 * largest { 0.0 } else { level }
+}
+
 // With each gap between the sorted values cut in four, a quartile falls on one of the cuts.
 fn quartile(column: [F64], quarters: Int) -> F64? {
   if column.is_empty() { return none }
@@ -150,8 +157,8 @@ fn Model.values_for(self, anchor: Int) -> List<F64?> fails Reason {
     by_place = List.filled_by(values.size, k => {
       matching = @values_at_place(anchor, k - @window.before / @window.step, cycle)
       expected = try average(matching)
-      is_usable =
-        matching.size >= cycle.min_readings and (baseline.measure is :difference or expected > 0.0)
+      is_usable = matching.size >= cycle.min_readings
+        and (baseline.measure is :difference or (try divisor(matching)) > 0.0)
       if is_usable { measured(try values[k], baseline.measure, expected) } else { none }
     })
 
@@ -160,7 +167,10 @@ fn Model.values_for(self, anchor: Int) -> List<F64?> fails Reason {
   }
 
   level = earlier.sum() / F64(earlier.size)
-  if baseline.measure is not :difference and level <= 0.0 { fail :baseline_not_positive(level) }
+  if baseline.measure is not :difference and divisor(earlier) is some(named) and named <= 0.0 {
+    fail :baseline_not_positive(named)
+  }
+
   values.map(value => value.map(number => measured(number, baseline.measure, level)))
 }
 
@@ -305,6 +315,26 @@ test "cycles agree with the model, whether they're shorter than the window or lo
 
   expect_values_to_agree(model)
   expect_spans_to_agree(model)
+}
+
+// Generated amounts are too alike for a mean to count as zero, unless it's exactly that.
+test "baselines with large readings that cancel agree with the model" {
+  amounts = [-4e12, -8.0, 8.0, 40.0, 4e12]
+  values = [each(amounts), 4.0, each(amounts), 4.0, each(amounts), 4.0, 2.0, 6.0]
+  cycle: Cycle? = each(none, Cycle { length: 2, min_readings: 1 })
+  expect_values_to_agree(Model {
+    readings: List.filled_by(values.size, at => Reading { at, value: values[at] }),
+    anchors: [6],
+    window: Window { before: 0, after: 2, step: 1 },
+    overlap: :share,
+    baseline: Baseline {
+      from: -6,
+      to: 0,
+      min_readings: 1,
+      measure: each(:ratio, :percent_change),
+      cycle,
+    },
+  })
 }
 
 // This takes the model's small cases to windows and baselines of any length.

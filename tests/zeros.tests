@@ -77,3 +77,25 @@ test "each place is judged by its own readings" {
   expect rows(line_up(alternating(1e-20, 2e-20), [6], days(0, 2), :share, every_other_day))
     == ["0: - 100"]
 }
+
+type Cents = Int where -100_000_000 <= it <= 100_000_000
+
+// Whole cents add up exactly, so they say what the floats can't.
+test "sales are divided by exactly when their cents come to more than nothing" (
+  sales: List<Cents>,
+) {
+  net = each(-1, 0, 1)
+  cents = sales.map(amount => Int(amount)) + [net - sales.sum(amount => Int(amount))]
+  per_unit = each(100.0, 3.0, 1e-200, 1e200)
+  readings = daily((cents + [500]).map(amount => F64(amount) / per_unit))
+  baseline = Baseline {
+    from: -cents.size,
+    to: 0,
+    min_readings: 1,
+    measure: each(Measure.ratio, Measure.percent_change),
+    cycle: each(none, Cycle { length: 1, min_readings: 1 }),
+  }
+
+  expect counts(line_up(readings, [cents.size], days(0, 1), :share, baseline))
+    == [if net > 0 { 1 } else { 0 }]
+}
