@@ -23,6 +23,8 @@
    against all of them.
 10. A running total comes only from its own anchor's values, from offset 0 through its own offset.
 11. Asking for totals changes nothing else in the answer, unless the call is then too large.
+12. No ratio or percent change is taken against a mean that counts as zero, which is one whose size is
+    at most 1e-12 times the largest size among its own readings.
 
 ## Other rules
 - Under `:midpoint` and `:drop`, a baseline has every time that it asks for, but for two kinds. One is
@@ -39,8 +41,8 @@
 - Steps are counted from the anchor, both ways. Two have the same place if they're a whole number of
   cycles apart, and a reading has the place of its step. Each reading at a place weighs the same.
 - A place can't be used if it has fewer readings than the cycle's `min_readings`, or if a ratio or a
-  percent change would divide by a mean of zero or less. Its steps have no value, and so can't
-  overflow. The anchor's other values stand.
+  percent change would divide by a mean that's negative or counts as zero. Its steps have no value,
+  and so can't overflow. The anchor's other values stand.
 - With a cycle, no anchor is excluded for a baseline that isn't positive. One whose window has
   readings, but none at a place that can be used, is excluded for no matching baseline.
 - With a cycle, a used anchor's baseline gives the count and the mean at each offset's place, whether

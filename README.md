@@ -58,6 +58,11 @@ their mean is the anchor's value there. For daily totals, add up each day's sale
 `to`, which is 0 at most, and `min_readings` is at least 1. It may lie inside the window or before
 it. Each value then becomes its `:difference`, `:ratio` or `:percent_change` from that mean.
 
+A ratio or a percent change needs a mean above zero, and for those two **a mean counts as zero if its
+size is at most 1e-12 times the largest size among its own readings.** So net sales of -19.99, -5.01
+and 25.00 come to nothing, though their floats have a mean of 5.9e-16. Without a cycle, the anchor is
+then excluded with `:baseline_not_positive(0.0)`. A `:difference` uses every mean as it is.
+
 A baseline may lie beyond other anchors, as the same week last year does. Under `:share` it's whole.
 Under `:midpoint` and `:drop` it has every time that it asks for, but for two kinds:
 1. A time in another anchor's window, unless it's in the part of its own window that this anchor kept.
@@ -128,9 +133,9 @@ value is measured against the mean of the baseline's readings at its place, and 
 the same. The baseline has the same times as without a cycle, and its ends may fall anywhere.
 
 A place can't be used if it has fewer readings than the cycle's `min_readings`. Under `:ratio` and
-`:percent_change`, it also can't if its mean is zero or less. The anchor then has no value at that
-place's steps and doesn't count at those offsets, but its other values stand. The baseline's own
-`min_readings` still goes by the whole baseline.
+`:percent_change`, it also can't if its mean is negative, or counts as zero beside that place's own
+readings. The anchor then has no value at that place's steps and doesn't count at those offsets, but
+its other values stand. The baseline's own `min_readings` still goes by the whole baseline.
 
 The warnings above matter more with a cycle, since a place has few readings. If the baseline is just
 the week before the anchor, and the window has that week too, each of those days is measured wholly
@@ -204,7 +209,7 @@ use `:difference`.
   come earliest first, none is empty, and no two touch. Under `:share` there's the one whole span.
   With a cycle, its `places` has the `count` and `mean` of its readings at each offset's place, even
   where that place can't be used or the step has no reading. With a count of 0, the mean is `none`.
-  Without a cycle, `places` is empty.
+  A mean that counts as zero is given as it is. Without a cycle, `places` is empty.
 - `excluded` has each other anchor and its `reason`. Anchors are named by their positions in your list.
 - With totals, each of `used` has its `totals`, one beside each of its `values`, and `none` where it
   has no total. The result's own `totals` has the same steps as `offsets`, each with the `count` of
@@ -216,7 +221,7 @@ use `:difference`.
 | `:overlaps(other)` | Under `:drop`, its window overlaps another's. |
 | `:no_readings` | The part of the window that it kept has no values. |
 | `:too_little_baseline(shortfall)` | Its baseline has fewer than `min_readings` values. |
-| `:baseline_not_positive(mean)` | Without a cycle, a ratio or a percent change would divide by zero or less. |
+| `:baseline_not_positive(mean)` | Without a cycle, a ratio or a percent change would divide by a mean that's negative or counts as zero. For one that counts as zero, `mean` is 0. |
 | `:no_matching_baseline` | With a cycle, the window has readings, but none at a place that can be used. |
 | `:overflow` | A measured value is too large for an F64. |
 
@@ -278,7 +283,10 @@ into each mean and each summary, but **the arithmetic of means and summaries is 
   It's `none` exactly when there are no such readings, or its place in a cycle can't be used.
 - With a cycle, a value is measured against the mean of all of its own baseline's readings at its
   place, and no others. `places` has the count and the mean of those readings, for every offset.
-  No value comes from a place with too few readings, or from dividing by a mean of zero or less.
+  No value comes from a place with too few readings.
+- No ratio or percent change is taken against a mean that's negative or counts as zero, with a cycle
+  or without. The mean's size is multiplied by 1e12 to compare it, so one that's over the limit by just
+  a rounding error may count as zero too.
 - A value above its baseline never shows as a fall, nor one below it as a rise.
 - A difference, a ratio or a percent change is right but for rounding. Undoing it gives the value back,
   to within 1e-14 times the sum of the value's size and the baseline's, plus 1e-50. That's for sizes

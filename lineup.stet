@@ -8,7 +8,7 @@ pub module
 
 import ./core/baselines
 import ./core/collisions
-import ./core/cycles
+import ./core/cycles { Tally }
 import ./core/reasons
 import ./core/series { Sample }
 import ./core/spans
@@ -391,6 +391,10 @@ fn cut_track(
     is_backed_by_places(result, asked.measure, cycle)
   }
 
+  claim if succeeds and baseline is some(asked) and asked.measure is not :difference {
+    call.divides_by_no_zero(result)
+  }
+
   claim if succeeds and overlap is not :share { stays_clear(result, anchors, events, window) }
   claim if succeeds {
     result.anchor == anchor
@@ -410,19 +414,21 @@ fn cut_track(
   asked = Span { from: wanted.from, to: wanted.to }
   pieces = collisions.baseline_spans(asked, event.at, room, events, window, overlap)
   proof baseline_values_agree(call, event.at, pieces)
-  level = baselines.level_for(wanted, window, samples, event.at, pieces)
+  level = baselines.level_for(wanted, samples, event.at, pieces)
 
   // Without these steps, finding the anchor's reason or showing that it has none takes a long
   // search.
   prove identical(statistics.mean(call.baseline_values(event.at)), level.mean)
   prove call.is_clear_before(5, anchor)
   if wanted.cycle is some(cycle) {
-    proof places_agree(call, event.at, level.spans, level.places)
-    proof reasons_by_place(call, anchor, values, wanted.measure, cycle, level.places)
-    by_place = baselines.measure_by_place(values, wanted.measure, cycle, level.places)
-    spec track = Track { anchor, span, baseline: level, values: by_place }
-    proof values_by_place(call, track, values, wanted.measure, cycle, level.places)
-    return Track { anchor, span, baseline: level, values: by_place }
+    tallies = cycles.places_for(cycle, window, samples, event.at, level.spans)
+    proof places_agree(call, event.at, level.spans, tallies)
+    proof reasons_by_place(call, anchor, values, wanted.measure, cycle, tallies)
+    by_place = baselines.measure_by_place(values, wanted.measure, cycle, tallies)
+    places = tallies.map(tally => tally.place)
+    track = Track { anchor, span, baseline: Level { ..level, places }, values: by_place }
+    proof values_by_place(call, track, values, wanted.measure, cycle, tallies)
+    return track
   }
 
   proof reasons_for_whole(call, anchor, values, wanted.measure, level.mean)

@@ -1,8 +1,8 @@
 // Measures a window against the level of its anchor's earlier readings.
-import ./cycles { Cycle, Place }
+import ./cycles { Cycle, Place, Tally }
 import ./reasons { Reason, Shortfall }
 import ./series { Sample }
-import ./spans { Span, Window }
+import ./spans { Span }
 import ./statistics
 
 // The baseline is the mean of the readings at offsets from `from` up to `to`, which is left out. It
@@ -27,18 +27,16 @@ pub fn Baseline.is_valid(self) -> Bool {
   @from < @to <= 0 and @min_readings >= 1
 }
 
-// Works out an anchor's baseline from the samples in the pieces that it may use.
+// Works out an anchor's baseline from the samples in the pieces that it may use. It leaves a
+// cycle's places to the caller.
 pub fn level_for(
   baseline: Baseline,
-  window: Window,
   samples: [Sample],
   anchor: Int,
   take pieces: List<Span>,
 ) -> Level fails Reason {
-  require baseline.is_valid() and window.is_valid()
-  require if baseline.cycle is some(cycle) { cycle.is_valid_for(window) }
+  require baseline.is_valid()
   proved require series.is_in_order(samples) and spans.are_separate(pieces)
-  proved require every piece in pieces { piece.to <= 0 }
   claim if succeeds { result.spans == old pieces }
 
   earlier = series.values_in(samples, anchor, pieces)
@@ -47,17 +45,17 @@ pub fn level_for(
   }
 
   mean = statistics.mean(earlier) else panic("a baseline has at least one reading")
-  if baseline.cycle is some(cycle) {
-    places = cycles.places_for(cycle, window, samples, anchor, pieces)
-    return Level { spans: pieces, count: earlier.size, mean, places }
+  if baseline.cycle is none and divides(baseline.measure) {
+    if statistics.counts_as_zero(mean, earlier) { fail :baseline_not_positive(0.0) }
+    if mean <= 0.0 { fail :baseline_not_positive(mean) }
   }
 
-  if rules_out(baseline.measure, mean) { fail :baseline_not_positive(mean) }
   Level { spans: pieces, count: earlier.size, mean }
 }
 
-// Dividing by a negative mean would show a rise as a fall.
-fn rules_out(measure: Measure, mean: F64) -> Bool { measure is not :difference and mean <= 0.0 }
+// Such a measure needs a mean above zero. A negative one would show a rise as a fall, and one that
+// counts as zero would show an ordinary value as an enormous change.
+fn divides(measure: Measure) -> Bool { measure is not :difference }
 
 // Measures each value against the baseline's mean. One that's missing stays missing.
 pub fn measure_all(values: [F64?], measure: Measure, mean: F64) -> List<F64?> fails Reason {
@@ -76,20 +74,21 @@ pub fn measure_by_place(
   values: [F64?],
   measure: Measure,
   cycle: Cycle,
-  places: [Place],
+  tallies: [Tally],
 ) -> List<F64?> fails Reason {
-  require places.size == values.size
+  require tallies.size == values.size
 
-  measured = List.filled_by(values.size, k => measure_at(values[k], measure, cycle, places[k]))
+  measured = List.filled_by(values.size, k => measure_at(values[k], measure, cycle, tallies[k]))
   if measured.all(value => value is none) { fail :no_matching_baseline }
   if measured.any(has_overflowed) { fail :overflow }
   measured
 }
 
 // Returns none if the value is missing, or if its place can't be used.
-pub fn measure_at(value: F64?, measure: Measure, cycle: Cycle, place: Place) -> F64? {
-  mean = try place.mean
-  if place.count < cycle.min_readings or rules_out(measure, mean) { return none }
+pub fn measure_at(value: F64?, measure: Measure, cycle: Cycle, tally: Tally) -> F64? {
+  mean = try tally.place.mean
+  if tally.place.count < cycle.min_readings { return none }
+  if divides(measure) and (tally.is_zero or mean <= 0.0) { return none }
   measure_one(try value, measure, mean)
 }
 

@@ -12,6 +12,9 @@ pub data Cycle { length: Int, min_readings: Int }
 // The number of a baseline's readings at one place, and their mean. It's none if there aren't any.
 pub data Place { count: Size, mean: F64? }
 
+// A place, and whether its mean counts as zero beside its own readings.
+pub data Tally { place: Place, is_zero: Bool }
+
 pub fn Cycle.is_valid_for(self, window: Window) -> Bool {
   // The claims on `line_up` use this, so it mustn't quietly start to refuse a fair cycle.
   claim result
@@ -48,6 +51,11 @@ pub spec fn describes(place: Place, values: [F64]) -> Bool {
   place.count == values.size and identical(place.mean, statistics.mean(values))
 }
 
+pub spec fn sums_up(tally: Tally, values: [F64]) -> Bool {
+  describes(tally.place, values)
+    and tally.is_zero == (tally.place.mean is some(mean) and statistics.is_dwarfed(mean, values))
+}
+
 // Returns the place of each of the window's steps, from the samples in a baseline's pieces.
 pub fn places_for(
   cycle: Cycle,
@@ -55,14 +63,14 @@ pub fn places_for(
   samples: [Sample],
   anchor: Int,
   pieces: [Span],
-) -> List<Place> {
+) -> List<Tally> {
   require window.is_valid() and cycle.is_valid_for(window)
   proved require series.is_in_order(samples) and spans.are_separate(pieces)
   proved require every piece in pieces { piece.to <= 0 }
   spec earlier = samples.filter(sample => spans.cover(pieces, sample.at - anchor))
   claim result.size == window.step_count()
-  claim every k, place in result {
-    describes(place, values_for(cycle, window, k, earlier, anchor))
+  claim every k, tally in result {
+    sums_up(tally, values_for(cycle, window, k, earlier, anchor))
   }
 
   // Places are numbered from the window's first step. Only those that the window reaches get a
@@ -101,8 +109,18 @@ pub fn places_for(
     groups_match(cycle, window, earlier, anchor, k)
   }
 
-  places = groups.map(values => Place { count: values.size, mean: statistics.mean(values) })
-  List.filled_by(window.step_count(), k => places[k % steps_per_cycle])
+  tallies = groups.map(values => tally_of(values))
+  List.filled_by(window.step_count(), k => tallies[k % steps_per_cycle])
+}
+
+fn tally_of(values: [F64]) -> Tally {
+  claim sums_up(result, values)
+
+  mean = statistics.mean(values)
+  Tally {
+    place: Place { count: values.size, mean },
+    is_zero: mean is some(number) and statistics.counts_as_zero(number, values),
+  }
 }
 
 // Adds each sample's value to the group for its place, if there is one.

@@ -37,6 +37,15 @@ fn mean_unless_overflow(values: [F64]) -> F64 {
   estimate + total.value() / count
 }
 
+// Whether the values' mean is so small beside them that it may be just what rounding left over.
+pub fn counts_as_zero(average: F64, values: [F64]) -> Bool {
+  claim result == is_dwarfed(average, values)
+
+  // Unlike 1e-12, 1e12 is an exact float, and multiplying by it can't underflow.
+  size = average.abs() * 1e12
+  values.any(value => value.abs() >= size)
+}
+
 // Whether a mean's size is at most 1e-12 times the largest size among the values.
 pub spec fn is_dwarfed(average: F64, values: [F64]) -> Bool {
   any value in values { average.abs() * 1e12 <= value.abs() }

@@ -71,18 +71,18 @@ proof fn reasons_for_whole(call: Call, anchor: Size, values: [F64?], measure: Me
   }
 }
 
-proof fn places_agree(call: Call, at: Int, pieces: [Span], places: [Place]) {
+proof fn places_agree(call: Call, at: Int, pieces: [Span], tallies: [Tally]) {
   require every offset: Int {
     spans.cover(pieces, offset) == call.looks_back_to(at, offset)
   }
 
   spec earlier = call.samples.filter(sample => spans.cover(pieces, sample.at - at))
 
-  require call.baseline?.cycle is some(cycle) and every k, place in places {
-    cycles.describes(place, cycles.values_for(cycle, call.window, k, earlier, at))
+  require call.baseline?.cycle is some(cycle) and every k, tally in tallies {
+    cycles.sums_up(tally, cycles.values_for(cycle, call.window, k, earlier, at))
   }
 
-  claim every k, place in places { cycles.describes(place, call.place_values(at, k)) }
+  claim every k, tally in tallies { cycles.sums_up(tally, call.place_values(at, k)) }
 
   prove identical(earlier, call.samples.filter(sample => call.looks_back_to(at, sample.at - at)))
 }
@@ -95,17 +95,17 @@ spec fn Call.is_measuring(
   values: [F64?],
   measure: Measure,
   cycle: Cycle,
-  places: [Place],
+  tallies: [Tally],
 ) -> Bool {
   @window.is_valid()
     and values.size == @window.step_count()
-    and places.size == values.size
+    and tallies.size == values.size
     and @baseline is some(asked)
     and asked.measure == measure
     and asked.cycle == cycle
     and cycle.min_readings >= 1
     and (every k, value in values { identical(value, @kept_mean(at, k)) })
-    and every k, place in places { cycles.describes(place, @place_values(at, k)) }
+    and every k, tally in tallies { cycles.sums_up(tally, @place_values(at, k)) }
 }
 
 proof fn measures_agree(
@@ -114,12 +114,12 @@ proof fn measures_agree(
   values: [F64?],
   measure: Measure,
   cycle: Cycle,
-  places: [Place],
+  tallies: [Tally],
 ) {
-  require call.is_measuring(at, values, measure, cycle, places)
+  require call.is_measuring(at, values, measure, cycle, tallies)
   claim every k, value in values {
     identical(
-      baselines.measure_at(value, measure, cycle, places[k]),
+      baselines.measure_at(value, measure, cycle, tallies[k]),
       if value is some(number) and call.usable_mean(at, k) is some(mean) {
         baselines.measure_one(number, measure, mean)
       } else {
@@ -135,20 +135,20 @@ proof fn reasons_by_place(
   values: [F64?],
   measure: Measure,
   cycle: Cycle,
-  places: [Place],
+  tallies: [Tally],
 ) {
   require anchor < call.anchors.size and not call.applies(:no_readings, anchor)
-  require call.is_measuring(call.anchors[anchor], values, measure, cycle, places)
+  require call.is_measuring(call.anchors[anchor], values, measure, cycle, tallies)
   claim call.applies(:no_matching_baseline, anchor) == every k, value in values {
-    baselines.measure_at(value, measure, cycle, places[k]) is none
+    baselines.measure_at(value, measure, cycle, tallies[k]) is none
   }
 
   claim call.applies(:overflow, anchor) == any k, value in values {
-    baselines.measure_at(value, measure, cycle, places[k]) is some(number)
+    baselines.measure_at(value, measure, cycle, tallies[k]) is some(number)
       and not number.is_finite()
   }
 
-  measures_agree(call, call.anchors[anchor], values, measure, cycle, places)
+  measures_agree(call, call.anchors[anchor], values, measure, cycle, tallies)
 }
 
 proof fn values_by_place(
@@ -157,16 +157,17 @@ proof fn values_by_place(
   values: [F64?],
   measure: Measure,
   cycle: Cycle,
-  places: [Place],
+  tallies: [Tally],
 ) {
   require track.anchor < call.anchors.size
 
   spec at = call.anchors[track.anchor]
 
-  require call.is_measuring(at, values, measure, cycle, places)
-  require track.baseline is some(level) and identical(level.places, places)
+  require call.is_measuring(at, values, measure, cycle, tallies)
+  require track.baseline is some(level)
+    and identical(level.places, tallies.map(tally => tally.place))
   require track.values.size == values.size and every k, value in values {
-    identical(track.values[k], baselines.measure_at(value, measure, cycle, places[k]))
+    identical(track.values[k], baselines.measure_at(value, measure, cycle, tallies[k]))
       and identical(value, step_mean(call.samples, at, track.span, k, call.window))
       and (value is not none)
         == any sample in call.samples { is_in_step(track.span, k, sample.at - at, call.window) }
@@ -174,6 +175,7 @@ proof fn values_by_place(
 
   claim call.has_right_values(track) and call.shows_samples(track) and call.has_right_places(track)
   claim is_backed_by_places(track, measure, cycle)
+  claim measure is :difference or call.divides_by_no_zero(track)
 }
 
 // Of the first `count` anchors, returns the first one that no other takes this time from. It's -1

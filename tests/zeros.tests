@@ -42,6 +42,7 @@ test "the reason names 0 for a mean that counts as zero, and any other mean as i
     ([1e12, -1e12, -3.0], "0"),
     ([-2e12, 1e12, 1e12 + 6.0], "0"),
     ([-0.0, -0.0, -0.0], "0"),
+    ([1e10, -1e10, 0.01], "0"),
     ([1e12, -1e12, -6.0], "-2"),
     ([-1.0, -2.0, -3.0], "-2"),
   )
@@ -84,7 +85,8 @@ type Cents = Int where -100_000_000 <= it <= 100_000_000
 test "sales are divided by exactly when their cents come to more than nothing" (
   sales: List<Cents>,
 ) {
-  net = each(-1, 0, 1)
+  // The mean is a cent below zero, zero or a cent above.
+  net = each(-1, 0, 1) * (sales.size + 1)
   cents = sales.map(amount => Int(amount)) + [net - sales.sum(amount => Int(amount))]
   per_unit = each(100.0, 3.0, 1e-200, 1e200)
   readings = daily((cents + [500]).map(amount => F64(amount) / per_unit))
