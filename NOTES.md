@@ -25,6 +25,8 @@
 11. Asking for totals changes nothing else in the answer, unless the call is then too large.
 12. No ratio or percent change is taken against a mean that counts as zero, which is one whose size is
     at most 1e-12 times the largest size among its own readings.
+13. An excluded anchor takes no time for steps that hold none of its readings. It may take time for the
+    readings in its window and its baseline.
 
 ## Other rules
 - Under `:midpoint` and `:drop`, a baseline has every time that it asks for, but for two kinds. One is

@@ -13,6 +13,7 @@ import ./core/reasons
 import ./core/series { Sample }
 import ./core/spans
 import ./core/statistics
+import ./core/steps { StepValue }
 import ./core/timeline { Event }
 import ./core/totals
 
@@ -405,68 +406,30 @@ fn cut_track(
   event = Event { anchor, at: anchors[anchor] }
   room = collisions.room_for(event, events, window, overlap)
   span = window.span().within(room)
-  proof kept_means_agree(call, event.at, span)
-  values = step_means(samples, event.at, span, window)
-  proof has_a_value(samples, event.at, span, window, values)
-  prove call.is_clear_before(4, anchor)
+  kept = series.around(samples, event.at, span)
+  if kept.is_empty() { fail :no_readings }
 
-  wanted = baseline else return Track { anchor, span, baseline: none, values }
+  // The values are spread over all the window's steps only once the anchor is sure to be used.
+  means = steps.means_of(kept, event.at, window)
+  wanted = baseline
+    else return Track { anchor, span, baseline: none, values: steps.spread(means, window) }
   asked = Span { from: wanted.from, to: wanted.to }
   pieces = collisions.baseline_spans(asked, event.at, room, events, window, overlap)
-  proof baseline_values_agree(call, event.at, pieces)
   level = baselines.level_for(wanted, samples, event.at, pieces)
-
-  // Without these steps, finding the anchor's reason or showing that it has none takes a long
-  // search.
-  prove identical(statistics.mean(call.baseline_values(event.at)), level.mean)
-  prove call.is_clear_before(5, anchor)
   if wanted.cycle is some(cycle) {
-    tallies = cycles.places_for(cycle, window, samples, event.at, level.spans)
-    proof places_agree(call, event.at, level.spans, tallies)
-    proof reasons_by_place(call, anchor, values, wanted.measure, cycle, tallies)
-    by_place = baselines.measure_by_place(values, wanted.measure, cycle, tallies)
-    places = tallies.map(tally => tally.place)
-    track = Track { anchor, span, baseline: Level { ..level, places }, values: by_place }
-    proof values_by_place(call, track, values, wanted.measure, cycle, tallies)
-    return track
-  }
-
-  proof reasons_for_whole(call, anchor, values, wanted.measure, level.mean)
-  measured = baselines.measure_all(values, wanted.measure, level.mean)
-  prove not call.applies(:overflow, anchor)
-  Track { anchor, span, baseline: level, values: measured }
-}
-
-// Returns the mean of the samples in each of the window's steps, of those that are in the span.
-fn step_means(samples: [Sample], at: Int, span: Span, window: Window) -> List<F64?> fails Reason {
-  require window.is_valid()
-  proved require series.is_in_order(samples)
-  claim fails == not any sample in samples { span.covers(sample.at - at) }
-  claim if fails reason { reason is :no_readings }
-  claim if succeeds { result.size == window.step_count() }
-  claim if succeeds {
-    every k, value in result { identical(value, step_mean(samples, at, span, k, window)) }
-  }
-
-  claim if succeeds {
-    every k, value in result {
-      (value is not none) == any sample in samples { is_in_step(span, k, sample.at - at, window) }
+    tallies = cycles.tallies_for(cycle, window, samples, event.at, level.spans)
+    by_place = baselines.measure_by_place(means, wanted.measure, cycle, tallies)
+    places = List.filled_by(window.step_count(), k => tallies.at(k).place)
+    return Track {
+      anchor,
+      span,
+      baseline: Level { ..level, places },
+      values: steps.spread(by_place, window),
     }
   }
 
-  kept = series.around(samples, at, span)
-  if kept.is_empty() { fail :no_readings }
-  steps = window.steps()
-  prove every k, step in steps {
-    identical(
-      kept.filter(sample => step.covers(sample.at - at)),
-      samples.filter(sample => is_in_step(span, k, sample.at - at, window)),
-    )
-  } by {
-    filter_twice(samples, at, span, k, step, window)
-  }
-
-  steps.map(step => series.level(series.around(kept, at, step)))
+  measured = baselines.measure_all(means, wanted.measure, level.mean)
+  Track { anchor, span, baseline: level, values: steps.spread(measured, window) }
 }
 
 fn summarize_offsets(tracks: [Track], window: Window) -> List<Offset> {

@@ -1,9 +1,10 @@
 // Measures a window against the level of its anchor's earlier readings.
-import ./cycles { Cycle, Place, Tally }
+import ./cycles { Cycle, Place, Tallies, Tally }
 import ./reasons { Reason, Shortfall }
 import ./series { Sample }
 import ./spans { Span }
 import ./statistics
+import ./steps { StepValue }
 
 // The baseline is the mean of the readings at offsets from `from` up to `to`, which is left out. It
 // may lie inside the window or before it. An anchor with fewer than `min_readings` is excluded.
@@ -57,42 +58,39 @@ pub fn level_for(
 // counts as zero would show an ordinary value as an enormous change.
 fn divides(measure: Measure) -> Bool { measure is not :difference }
 
-// Measures each value against the baseline's mean. One that's missing stays missing.
-pub fn measure_all(values: [F64?], measure: Measure, mean: F64) -> List<F64?> fails Reason {
-  claim if succeeds {
-    result.size == values.size
-      and every k, value in values { (result[k] is none) == (value is none) }
-  }
-
-  measured = values.map(value => value.map(number => measure_one(number, measure, mean)))
+// Measures each value against the baseline's mean.
+pub fn measure_all(values: [StepValue], measure: Measure, mean: F64) -> List<StepValue>
+    fails Reason {
+  measured = values.map(one => StepValue { ..one, value: measure_one(one.value, measure, mean) })
   if measured.any(has_overflowed) { fail :overflow }
   measured
 }
 
-// Measures each value against the mean at its own place.
+// Measures each value against the mean at its own place, and leaves out those that can't be.
 pub fn measure_by_place(
-  values: [F64?],
+  values: [StepValue],
   measure: Measure,
   cycle: Cycle,
-  tallies: [Tally],
-) -> List<F64?> fails Reason {
-  require tallies.size == values.size
+  tallies: Tallies,
+) -> List<StepValue> fails Reason {
+  measured = values.filter_map(one => {
+    StepValue { ..one, value: try measure_at(one.value, measure, cycle, tallies.at(one.step)) }
+  })
 
-  measured = List.filled_by(values.size, k => measure_at(values[k], measure, cycle, tallies[k]))
-  if measured.all(value => value is none) { fail :no_matching_baseline }
+  if measured.is_empty() { fail :no_matching_baseline }
   if measured.any(has_overflowed) { fail :overflow }
   measured
 }
 
-// Returns none if the value is missing, or if its place can't be used.
-pub fn measure_at(value: F64?, measure: Measure, cycle: Cycle, tally: Tally) -> F64? {
+// Returns none if the value's place can't be used.
+pub fn measure_at(value: F64, measure: Measure, cycle: Cycle, tally: Tally) -> F64? {
   mean = try tally.place.mean
   if tally.place.count < cycle.min_readings { return none }
   if divides(measure) and (tally.is_zero or mean <= 0.0) { return none }
-  measure_one(try value, measure, mean)
+  measure_one(value, measure, mean)
 }
 
-fn has_overflowed(value: F64?) -> Bool { value is some(number) and not number.is_finite() }
+fn has_overflowed(measured: StepValue) -> Bool { not measured.value.is_finite() }
 
 pub fn measure_one(value: F64, measure: Measure, mean: F64) -> F64 {
   spec unchanged = if measure is :ratio { 1.0 } else { 0.0 }

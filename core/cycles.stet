@@ -15,6 +15,25 @@ pub data Place { count: Size, mean: F64? }
 // A place, and whether its mean counts as zero beside its own readings.
 pub data Tally { place: Place, is_zero: Bool }
 
+// What a baseline has at the place of each of a window's steps. Places are numbered from the
+// window's first step.
+pub type Tallies { steps_per_cycle: Int, by_place: ByPlace } where steps_per_cycle > 0
+
+type ByPlace =
+  | listed(List<Tally>)     // Every place that the window reaches.
+  | keyed(Map<Int, Tally>)  // Just the places that have readings.
+
+// A list is several times as fast as a map, but takes time for places that have no readings.
+const max_listed_per_reading = 8
+
+pub fn Tallies.at(self, step: Int) -> Tally {
+  place = step % @steps_per_cycle
+  match @by_place {
+    :listed(tallies) => tallies[place]
+    :keyed(tallies) => tallies.get(place) else tally_of([])
+  }
+}
+
 pub fn Cycle.is_valid_for(self, window: Window) -> Bool {
   // The claims on `line_up` use this, so it mustn't quietly start to refuse a fair cycle.
   claim result
@@ -56,26 +75,67 @@ pub spec fn sums_up(tally: Tally, values: [F64]) -> Bool {
     and tally.is_zero == (tally.place.mean is some(mean) and statistics.is_dwarfed(mean, values))
 }
 
-// Returns the place of each of the window's steps, from the samples in a baseline's pieces.
-pub fn places_for(
+// Sorts the samples in a baseline's pieces by their places. The time that it takes goes by the
+// number of those samples, however many steps the window or the cycle has.
+pub fn tallies_for(
   cycle: Cycle,
   window: Window,
   samples: [Sample],
   anchor: Int,
   pieces: [Span],
-) -> List<Tally> {
+) -> Tallies {
   require window.is_valid() and cycle.is_valid_for(window)
   proved require series.is_in_order(samples) and spans.are_separate(pieces)
   proved require every piece in pieces { piece.to <= 0 }
-  spec earlier = samples.filter(sample => spans.cover(pieces, sample.at - anchor))
-  claim result.size == window.step_count()
-  claim every k, tally in result {
-    sums_up(tally, values_for(cycle, window, k, earlier, anchor))
+
+  steps_per_cycle = cycle.length / window.step
+  place_count = min(steps_per_cycle, window.step_count())
+  reading_count = pieces.sum(piece => series.around(samples, anchor, piece).size)
+  by_place: ByPlace = if place_count / max_listed_per_reading <= reading_count {
+    :listed(list_tallies(samples, anchor, pieces, window, steps_per_cycle))
+  } else {
+    :keyed(key_tallies(samples, anchor, pieces, window, steps_per_cycle))
   }
 
-  // Places are numbered from the window's first step. Only those that the window reaches get a
-  // group, so a long cycle costs no more than a short one.
-  steps_per_cycle = cycle.length / window.step
+  Tallies { steps_per_cycle, by_place }
+}
+
+fn key_tallies(
+  samples: [Sample],
+  anchor: Int,
+  pieces: [Span],
+  window: Window,
+  steps_per_cycle: Int,
+) -> Map<Int, Tally> {
+  proved require window.is_valid() and steps_per_cycle > 0
+  proved require series.is_in_order(samples) and spans.are_separate(pieces)
+  proved require every piece in pieces { piece.to <= 0 }
+
+  var earlier = List<Sample>()
+  for piece in pieces { earlier.extend(series.around(samples, anchor, piece)) }
+  groups = earlier.group_by(sample => place_at(sample.at - anchor, window, steps_per_cycle))
+  var tallies = Map<Int, Tally>()
+  for place, group in groups { tallies[place] = tally_of(group.map(sample => sample.value)) }
+  tallies
+}
+
+fn place_at(offset: Int, window: Window, steps_per_cycle: Int) -> Int {
+  (offset.floor_div(window.step) + window.before / window.step).floor_mod(steps_per_cycle)
+}
+
+fn list_tallies(
+  samples: [Sample],
+  anchor: Int,
+  pieces: [Span],
+  window: Window,
+  steps_per_cycle: Int,
+) -> List<Tally> {
+  proved require window.is_valid() and steps_per_cycle > 0
+  proved require series.is_in_order(samples) and spans.are_separate(pieces)
+  proved require every piece in pieces { piece.to <= 0 }
+
+  // Only the places that the window reaches get a group, so a long cycle costs no more than a short
+  // one.
   var groups = List.filled(min(steps_per_cycle, window.step_count()), List<F64>())
   spec size = groups.size
   for done, piece in pieces {
@@ -103,14 +163,7 @@ pub fn places_for(
     )
   }
 
-  prove every k in 0..window.step_count() {
-    identical(groups[k % steps_per_cycle], values_for(cycle, window, k, earlier, anchor))
-  } by {
-    groups_match(cycle, window, earlier, anchor, k)
-  }
-
-  tallies = groups.map(values => tally_of(values))
-  List.filled_by(window.step_count(), k => tallies[k % steps_per_cycle])
+  groups.map(values => tally_of(values))
 }
 
 fn tally_of(values: [F64]) -> Tally {
@@ -157,9 +210,8 @@ fn add_by_place(
 
     offset = sample.at - anchor
     if k == 0 or offset >= step_end + window.step {
-      index = offset.floor_div(window.step)
-      step_end = (index + 1) * window.step
-      place = (index + window.before / window.step).floor_mod(steps_per_cycle)
+      step_end = (offset.floor_div(window.step) + 1) * window.step
+      place = place_at(offset, window, steps_per_cycle)
     } else if offset >= step_end {
       // Dividing for the very next step too would make long shared baselines twice as slow.
       step_end += window.step

@@ -12,7 +12,8 @@ fn places_of(
   anchor: Int,
   pieces: [Span],
 ) -> List<Place> {
-  places_for(cycle, window, samples, anchor, pieces).map(tally => tally.place)
+  tallies = tallies_for(cycle, window, samples, anchor, pieces)
+  List.filled_by(window.step_count(), k => tallies.at(k).place)
 }
 
 test "a cycle is a whole number of steps, and a place needs a reading" {

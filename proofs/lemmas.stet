@@ -108,6 +108,10 @@ spec fn Call.is_measuring(
     and every k, tally in tallies { cycles.sums_up(tally, @place_values(at, k)) }
 }
 
+spec fn measured_at(value: F64?, measure: Measure, cycle: Cycle, tally: Tally) -> F64? {
+  baselines.measure_at(try value, measure, cycle, tally)
+}
+
 proof fn measures_agree(
   call: Call,
   at: Int,
@@ -119,7 +123,7 @@ proof fn measures_agree(
   require call.is_measuring(at, values, measure, cycle, tallies)
   claim every k, value in values {
     identical(
-      baselines.measure_at(value, measure, cycle, tallies[k]),
+      measured_at(value, measure, cycle, tallies[k]),
       if value is some(number) and call.usable_mean(at, k) is some(mean) {
         baselines.measure_one(number, measure, mean)
       } else {
@@ -139,13 +143,11 @@ proof fn reasons_by_place(
 ) {
   require anchor < call.anchors.size and not call.applies(:no_readings, anchor)
   require call.is_measuring(call.anchors[anchor], values, measure, cycle, tallies)
-  claim call.applies(:no_matching_baseline, anchor) == every k, value in values {
-    baselines.measure_at(value, measure, cycle, tallies[k]) is none
-  }
+  claim call.applies(:no_matching_baseline, anchor)
+    == every k, value in values { measured_at(value, measure, cycle, tallies[k]) is none }
 
   claim call.applies(:overflow, anchor) == any k, value in values {
-    baselines.measure_at(value, measure, cycle, tallies[k]) is some(number)
-      and not number.is_finite()
+    measured_at(value, measure, cycle, tallies[k]) is some(number) and not number.is_finite()
   }
 
   measures_agree(call, call.anchors[anchor], values, measure, cycle, tallies)
@@ -167,7 +169,7 @@ proof fn values_by_place(
   require track.baseline is some(level)
     and identical(level.places, tallies.map(tally => tally.place))
   require track.values.size == values.size and every k, value in values {
-    identical(track.values[k], baselines.measure_at(value, measure, cycle, tallies[k]))
+    identical(track.values[k], measured_at(value, measure, cycle, tallies[k]))
       and identical(value, step_mean(call.samples, at, track.span, k, call.window))
       and (value is not none)
         == any sample in call.samples { is_in_step(track.span, k, sample.at - at, call.window) }

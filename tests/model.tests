@@ -317,6 +317,31 @@ test "cycles agree with the model, whether they're shorter than the window or lo
   expect_spans_to_agree(model)
 }
 
+// A cycle with many times more places than readings is sorted another way, and generated windows
+// are too short for that. Some of these readings share a place, and one pair of them cancels.
+test "cycles with few readings among many places agree with the model" {
+  step = each(1, 2)
+  cycle = Cycle { length: each(24, 48, 96, 144, 300), min_readings: each(1, 2) }
+  earlier = [(2, 4e12), (3, 2.0), (51, 6.0), (98, 4.0 - 4e12), (110, 8.0)]
+  later = [(194, 1.0), (195, 3.0), (206, 5.0), (230, 7.0), (243, 9.0), (290, 2.0), (291, 4.0)]
+  model = Model {
+    readings: (earlier[..] + later).map(((at, value)) => Reading { at, value }),
+    anchors: [201, 60],
+    window: Window { before: 10, after: each(10, 120), step },
+    overlap: each(Overlap.share, Overlap.midpoint),
+    baseline: Baseline {
+      from: -200,
+      to: -90,
+      min_readings: 1,
+      measure: each(:ratio, :percent_change),
+      cycle,
+    },
+  }
+
+  expect_values_to_agree(model)
+  expect_spans_to_agree(model)
+}
+
 // Generated amounts are too alike for a mean to count as zero, unless it's exactly that.
 test "baselines with large readings that cancel agree with the model" {
   amounts = [-4e12, -8.0, 8.0, 40.0, 4e12]
