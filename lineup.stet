@@ -8,7 +8,7 @@ pub module
 
 import ./core/baselines
 import ./core/collisions
-import ./core/cycles { Tally }
+import ./core/cycles { Tallies }
 import ./core/reasons
 import ./core/series { Sample }
 import ./core/spans
@@ -406,30 +406,54 @@ fn cut_track(
   event = Event { anchor, at: anchors[anchor] }
   room = collisions.room_for(event, events, window, overlap)
   span = window.span().within(room)
+
+  // Without this step, showing that the track stays clear takes a long search.
+  prove overlap is :share
+    or every other in events { collisions.keeps_clear(event, span, other, window) }
   kept = series.around(samples, event.at, span)
   if kept.is_empty() { fail :no_readings }
 
   // The values are spread over all the window's steps only once the anchor is sure to be used.
   means = steps.means_of(kept, event.at, window)
-  wanted = baseline
-    else return Track { anchor, span, baseline: none, values: steps.spread(means, window) }
-  asked = Span { from: wanted.from, to: wanted.to }
-  pieces = collisions.baseline_spans(asked, event.at, room, events, window, overlap)
-  level = baselines.level_for(wanted, samples, event.at, pieces)
-  if wanted.cycle is some(cycle) {
-    tallies = cycles.tallies_for(cycle, window, samples, event.at, level.spans)
-    by_place = baselines.measure_by_place(means, wanted.measure, cycle, tallies)
-    places = List.filled_by(window.step_count(), k => tallies.at(k).place)
-    return Track {
-      anchor,
-      span,
-      baseline: Level { ..level, places },
-      values: steps.spread(by_place, window),
-    }
+  proof means_agree(call, event.at, span, kept, means)
+  prove not means.is_empty()
+  prove call.is_clear_before(4, anchor)
+
+  wanted = baseline else {
+    plain = Track { anchor, span, baseline: none, values: steps.spread(means, window) }
+    proof spread_is_right(call, plain, means)
+    return plain
   }
 
+  asked = Span { from: wanted.from, to: wanted.to }
+  pieces = collisions.baseline_spans(asked, event.at, room, events, window, overlap)
+  proof baseline_values_agree(call, event.at, pieces)
+  level = baselines.level_for(wanted, samples, event.at, pieces)
+
+  // Without these steps, finding the anchor's reason or showing that it has none takes a long
+  // search.
+  prove identical(statistics.mean(call.baseline_values(event.at)), level.mean)
+  prove call.is_clear_before(5, anchor)
+  if wanted.cycle is some(cycle) {
+    tallies = cycles.tallies_for(cycle, window, samples, event.at, level.spans, level.count)
+    proof places_agree(call, event.at, level.spans, tallies)
+    proof reasons_by_place(call, anchor, means, wanted.measure, cycle, tallies)
+    by_place = baselines.measure_by_place(means, wanted.measure, cycle, tallies)
+    proof values_by_place(call, event.at, means, wanted.measure, cycle, tallies, by_place)
+    places = List.filled_by(window.step_count(), k => tallies.at(k).place)
+    values = steps.spread(by_place, window)
+    cyclic = Track { anchor, span, baseline: Level { ..level, places }, values }
+    proof spread_is_right(call, cyclic, by_place)
+    proof places_are_right(call, cyclic, wanted.measure, cycle, tallies)
+    return cyclic
+  }
+
+  proof reasons_for_whole(call, anchor, means, wanted.measure, level.mean)
   measured = baselines.measure_all(means, wanted.measure, level.mean)
-  Track { anchor, span, baseline: level, values: steps.spread(measured, window) }
+  prove not call.applies(:overflow, anchor)
+  track = Track { anchor, span, baseline: level, values: steps.spread(measured, window) }
+  proof spread_is_right(call, track, measured)
+  track
 }
 
 fn summarize_offsets(tracks: [Track], window: Window) -> List<Offset> {

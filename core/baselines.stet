@@ -73,6 +73,19 @@ pub fn measure_by_place(
   cycle: Cycle,
   tallies: Tallies,
 ) -> List<StepValue> fails Reason {
+  proved require every one in values { tallies.reaches(one.step) }
+  claim (fails :no_matching_baseline) == every one in values {
+    measure_at(one.value, measure, cycle, tallies.at(one.step)) is none
+  }
+
+  claim (fails :overflow) == any one in values {
+    measure_at(one.value, measure, cycle, tallies.at(one.step)) is some(number)
+      and not number.is_finite()
+  }
+
+  claim if fails reason { reason is :no_matching_baseline | :overflow }
+  claim if succeeds { is_by_place(result, values, measure, cycle, tallies) }
+
   measured = values.filter_map(one => {
     StepValue { ..one, value: try measure_at(one.value, measure, cycle, tallies.at(one.step)) }
   })
@@ -80,6 +93,27 @@ pub fn measure_by_place(
   if measured.is_empty() { fail :no_matching_baseline }
   if measured.any(has_overflowed) { fail :overflow }
   measured
+}
+
+// Whether `measured` has what each value comes to at its place, if anything, and nothing else.
+pub spec fn is_by_place(
+  measured: [StepValue],
+  values: [StepValue],
+  measure: Measure,
+  cycle: Cycle,
+  tallies: Tallies,
+) -> Bool {
+  (every one in values { tallies.reaches(one.step) })
+    and (every out in measured {
+      any one in values {
+        one.step == out.step
+          and identical(measure_at(one.value, measure, cycle, tallies.at(one.step)), out.value)
+      }
+    })
+    and every one in values {
+      measure_at(one.value, measure, cycle, tallies.at(one.step)) is none
+        or any out in measured { out.step == one.step }
+    }
 }
 
 // Returns none if the value's place can't be used.

@@ -26,7 +26,13 @@ type ByPlace =
 // A list is several times as fast as a map, but takes time for places that have no readings.
 const max_listed_per_reading = 8
 
+pub spec fn Tallies.reaches(self, step: Int) -> Bool {
+  step >= 0 and if @by_place is :listed(tallies) { step % @steps_per_cycle < tallies.size }
+}
+
 pub fn Tallies.at(self, step: Int) -> Tally {
+  proved require @reaches(step)
+
   place = step % @steps_per_cycle
   match @by_place {
     :listed(tallies) => tallies[place]
@@ -75,26 +81,39 @@ pub spec fn sums_up(tally: Tally, values: [F64]) -> Bool {
     and tally.is_zero == (tally.place.mean is some(mean) and statistics.is_dwarfed(mean, values))
 }
 
-// Sorts the samples in a baseline's pieces by their places. The time that it takes goes by the
-// number of those samples, however many steps the window or the cycle has.
+// Sorts the samples in a baseline's pieces by their places. `reading_count` is the number of those
+// samples, and the time that this takes goes by it, however many steps the window or the cycle has.
 pub fn tallies_for(
   cycle: Cycle,
   window: Window,
   samples: [Sample],
   anchor: Int,
   pieces: [Span],
+  reading_count: Size,
 ) -> Tallies {
   require window.is_valid() and cycle.is_valid_for(window)
   proved require series.is_in_order(samples) and spans.are_separate(pieces)
   proved require every piece in pieces { piece.to <= 0 }
+  spec earlier = samples.filter(sample => spans.cover(pieces, sample.at - anchor))
+  claim every k in 0..window.step_count() {
+    result.reaches(k) and sums_up(result.at(k), values_for(cycle, window, k, earlier, anchor))
+  }
 
   steps_per_cycle = cycle.length / window.step
   place_count = min(steps_per_cycle, window.step_count())
-  reading_count = pieces.sum(piece => series.around(samples, anchor, piece).size)
   by_place: ByPlace = if place_count / max_listed_per_reading <= reading_count {
     :listed(list_tallies(samples, anchor, pieces, window, steps_per_cycle))
   } else {
     :keyed(key_tallies(samples, anchor, pieces, window, steps_per_cycle))
+  }
+
+  prove every k in 0..window.step_count() {
+    identical(
+      values_at(k % steps_per_cycle, earlier, anchor, window, steps_per_cycle),
+      values_for(cycle, window, k, earlier, anchor),
+    )
+  } by {
+    groups_match(cycle, window, earlier, anchor, k)
   }
 
   Tallies { steps_per_cycle, by_place }
@@ -110,16 +129,36 @@ fn key_tallies(
   proved require window.is_valid() and steps_per_cycle > 0
   proved require series.is_in_order(samples) and spans.are_separate(pieces)
   proved require every piece in pieces { piece.to <= 0 }
+  spec covered = samples.filter(sample => spans.cover(pieces, sample.at - anchor))
+  claim every place: Int {
+    values = values_at(place, covered, anchor, window, steps_per_cycle)
+    if result.get(place) is some(tally) { sums_up(tally, values) } else { values.is_empty() }
+  }
 
-  var earlier = List<Sample>()
-  for piece in pieces { earlier.extend(series.around(samples, anchor, piece)) }
-  groups = earlier.group_by(sample => place_at(sample.at - anchor, window, steps_per_cycle))
-  var tallies = Map<Int, Tally>()
-  for place, group in groups { tallies[place] = tally_of(group.map(sample => sample.value)) }
-  tallies
+  var groups = Map<Int, List<F64>>()
+  for done, piece in pieces {
+    spec before = samples.filter(sample => spans.cover(pieces[..done], sample.at - anchor))
+
+    invariant are_groups(groups, before, anchor, window, steps_per_cycle)
+
+    proof series.next_piece_follows(samples, anchor, pieces, done)
+    in_piece = series.around(samples, anchor, piece)
+    for k, sample in in_piece {
+      invariant are_groups(groups, before + in_piece[..k], anchor, window, steps_per_cycle)
+
+      place = place_at(sample.at - anchor, window, steps_per_cycle)
+      groups.get_or_insert(place, []).push(sample.value)
+    }
+  }
+
+  prove are_groups(groups, covered, anchor, window, steps_per_cycle)
+  Map.of(groups.keys(), place => (place, tally_of(groups[place])))
 }
 
 fn place_at(offset: Int, window: Window, steps_per_cycle: Int) -> Int {
+  proved require window.is_valid() and steps_per_cycle > 0 and offset < 0
+  claim result == place_of(offset, window, steps_per_cycle)
+
   (offset.floor_div(window.step) + window.before / window.step).floor_mod(steps_per_cycle)
 }
 
@@ -133,6 +172,11 @@ fn list_tallies(
   proved require window.is_valid() and steps_per_cycle > 0
   proved require series.is_in_order(samples) and spans.are_separate(pieces)
   proved require every piece in pieces { piece.to <= 0 }
+  spec earlier = samples.filter(sample => spans.cover(pieces, sample.at - anchor))
+  claim result.size == min(steps_per_cycle, window.step_count())
+  claim every place, tally in result {
+    sums_up(tally, values_at(place, earlier, anchor, window, steps_per_cycle))
+  }
 
   // Only the places that the window reaches get a group, so a long cycle costs no more than a short
   // one.

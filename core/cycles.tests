@@ -12,7 +12,8 @@ fn places_of(
   anchor: Int,
   pieces: [Span],
 ) -> List<Place> {
-  tallies = tallies_for(cycle, window, samples, anchor, pieces)
+  count = series.values_in(samples, anchor, pieces).size
+  tallies = tallies_for(cycle, window, samples, anchor, pieces, count)
   List.filled_by(window.step_count(), k => tallies.at(k).place)
 }
 

@@ -2,12 +2,11 @@
 
 part of lineup
 
-proof fn filter_twice(samples: [Sample], at: Int, span: Span, k: Int, step: Span, window: Window) {
-  require step.from == k * window.step - window.before and step.to == step.from + window.step
+proof fn filter_twice(samples: [Sample], at: Int, span: Span, k: Int, window: Window) {
   claim identical(
     samples
       .filter(sample => span.covers(sample.at - at))
-      .filter(sample => step.covers(sample.at - at)),
+      .filter(sample => steps.holds(k, sample.at - at, window)),
     samples.filter(sample => is_in_step(span, k, sample.at - at, window)),
   )
 }
@@ -19,24 +18,86 @@ proof fn kept_means_agree(call: Call, at: Int, span: Span) {
   }
 }
 
-// A sample that's kept is in one of the window's steps.
-proof fn has_a_value(samples: [Sample], at: Int, span: Span, window: Window, values: [F64?]) {
-  require window.is_valid() and values.size == window.step_count()
-  require any sample in samples {
-    span.covers(sample.at - at) and window.reaches(sample.at - at)
+// Whether these are the anchor's unmeasured values, at every step that has one.
+spec fn Call.lists_means(self, at: Int, means: [StepValue]) -> Bool {
+  @window.is_valid()
+    and (every one in means {
+      0 <= one.step < @window.step_count() and identical(@kept_mean(at, one.step), one.value)
+    })
+    and every k in 0..@window.step_count() {
+      @kept_mean(at, k) is none or any one in means { one.step == k }
+    }
+}
+
+proof fn means_agree(call: Call, at: Int, span: Span, kept: [Sample], means: [StepValue]) {
+  require call.window.is_valid()
+  require every offset: Int { span.covers(offset) == call.keeps(at, offset) }
+  require identical(kept, call.samples.filter(sample => span.covers(sample.at - at)))
+  require every one in means {
+    0 <= one.step < call.window.step_count()
+      and identical(steps.mean_at(one.step, kept, at, call.window), one.value)
   }
 
-  require every k, value in values {
-    (value is not none) == any sample in samples { is_in_step(span, k, sample.at - at, window) }
+  require every sample in kept {
+    any one in means { steps.holds(one.step, sample.at - at, call.window) }
   }
 
-  claim any value in values { value is not none }
+  claim call.lists_means(at, means)
 
-  first = samples.find_where(
-    sample => span.covers(sample.at - at) and window.reaches(sample.at - at)
-  ) else return
-  step = (samples[first].at - at + window.before) / window.step
-  prove 0 <= step < values.size and is_in_step(span, step, samples[first].at - at, window)
+  kept_means_agree(call, at, span)
+  prove every k in 0..call.window.step_count() {
+    identical(call.kept_mean(at, k), steps.mean_at(k, kept, at, call.window))
+  } by {
+    filter_twice(call.samples, at, span, k, call.window)
+  }
+
+  prove every k in 0..call.window.step_count() {
+    call.kept_mean(at, k) is none or any one in means { one.step == k }
+  } by {
+    if kept.first_where(sample => steps.holds(k, sample.at - at, call.window)) is some(found)
+        and means.first_where(one => steps.holds(one.step, found.at - at, call.window))
+          is some(one) {
+      prove one.step == k
+    }
+  }
+}
+
+// An anchor's value at step `k`, which is measured if there's a baseline.
+spec fn Call.value_at(self, at: Int, k: Int) -> F64? {
+  mean = try @kept_mean(at, k)
+  asked = @baseline else return mean
+  baselines.measure_one(mean, asked.measure, try @expected_mean(at, k))
+}
+
+// Whether these are the anchor's values, at every step that has one.
+spec fn Call.lists_values(self, at: Int, values: [StepValue]) -> Bool {
+  @window.is_valid()
+    and (every one in values {
+      0 <= one.step < @window.step_count() and identical(@value_at(at, one.step), one.value)
+    })
+    and every k in 0..@window.step_count() {
+      @value_at(at, k) is none or any one in values { one.step == k }
+    }
+}
+
+proof fn spread_is_right(call: Call, track: Track, values: [StepValue]) {
+  require track.anchor < call.anchors.size
+
+  spec at = call.anchors[track.anchor]
+
+  require call.has_right_span(track) and call.lists_values(at, values) and not values.is_empty()
+  require steps.is_spread(track.values, values, call.window)
+  require call.baseline is none
+    or (track.baseline is some(level)
+      and identical(statistics.mean(call.baseline_values(at)), level.mean))
+
+  claim call.has_right_values(track) and call.shows_samples(track)
+  claim any value in track.values { value is not none }
+  claim every k, value in track.values { value is none or call.can_measure(at, k) }
+
+  kept_means_agree(call, at, track.span)
+  prove every k, value in track.values { identical(value, call.value_at(at, k)) }
+  prove track.values[values[0].step] is not none
 }
 
 proof fn baseline_values_agree(call: Call, at: Int, pieces: [Span]) {
@@ -55,36 +116,53 @@ spec fn Call.is_clear_before(self, row: Int, anchor: Size) -> Bool {
   every other: Reason { rank(other) >= row or not @applies(other, anchor) }
 }
 
-proof fn reasons_for_whole(call: Call, anchor: Size, values: [F64?], measure: Measure, mean: F64) {
+proof fn reasons_for_whole(
+  call: Call,
+  anchor: Size,
+  means: [StepValue],
+  measure: Measure,
+  mean: F64,
+) {
   require anchor < call.anchors.size
-    and call.window.is_valid()
-    and values.size == call.window.step_count()
   require call.baseline is some(asked) and asked.measure == measure and asked.cycle is none
 
   spec at = call.anchors[anchor]
 
   require identical(statistics.mean(call.baseline_values(at)), mean)
-  require every k, value in values { identical(value, call.kept_mean(at, k)) }
+  require call.lists_means(at, means)
 
-  claim call.applies(:overflow, anchor) == any value in values {
-    value is some(number) and not baselines.measure_one(number, measure, mean).is_finite()
+  claim call.applies(:overflow, anchor) == any one in means {
+    not baselines.measure_one(one.value, measure, mean).is_finite()
   }
+
+  claim call.lists_values(at, means.map(one => StepValue {
+    ..one,
+    value: baselines.measure_one(one.value, measure, mean),
+  }))
 }
 
-proof fn places_agree(call: Call, at: Int, pieces: [Span], tallies: [Tally]) {
+proof fn places_agree(call: Call, at: Int, pieces: [Span], tallies: Tallies) {
+  require call.window.is_valid()
   require every offset: Int {
     spans.cover(pieces, offset) == call.looks_back_to(at, offset)
   }
 
   spec earlier = call.samples.filter(sample => spans.cover(pieces, sample.at - at))
 
-  require call.baseline?.cycle is some(cycle) and every k, tally in tallies {
-    cycles.sums_up(tally, cycles.values_for(cycle, call.window, k, earlier, at))
+  require call.baseline?.cycle is some(cycle) and every k in 0..call.window.step_count() {
+    tallies.reaches(k)
+      and cycles.sums_up(tallies.at(k), cycles.values_for(cycle, call.window, k, earlier, at))
   }
 
-  claim every k, tally in tallies { cycles.sums_up(tally, call.place_values(at, k)) }
+  claim call.lists_tallies(at, tallies)
 
   prove identical(earlier, call.samples.filter(sample => call.looks_back_to(at, sample.at - at)))
+}
+
+spec fn Call.lists_tallies(self, at: Int, tallies: Tallies) -> Bool {
+  @window.is_valid() and every k in 0..@window.step_count() {
+    tallies.reaches(k) and cycles.sums_up(tallies.at(k), @place_values(at, k))
+  }
 }
 
 // Whether these are the anchor's unmeasured values and its places, and the call's measure and
@@ -92,43 +170,32 @@ proof fn places_agree(call: Call, at: Int, pieces: [Span], tallies: [Tally]) {
 spec fn Call.is_measuring(
   self,
   at: Int,
-  values: [F64?],
+  means: [StepValue],
   measure: Measure,
   cycle: Cycle,
-  tallies: [Tally],
+  tallies: Tallies,
 ) -> Bool {
-  @window.is_valid()
-    and values.size == @window.step_count()
-    and tallies.size == values.size
-    and @baseline is some(asked)
+  @baseline is some(asked)
     and asked.measure == measure
     and asked.cycle == cycle
     and cycle.min_readings >= 1
-    and (every k, value in values { identical(value, @kept_mean(at, k)) })
-    and every k, tally in tallies { cycles.sums_up(tally, @place_values(at, k)) }
-}
-
-spec fn measured_at(value: F64?, measure: Measure, cycle: Cycle, tally: Tally) -> F64? {
-  baselines.measure_at(try value, measure, cycle, tally)
+    and @lists_means(at, means)
+    and @lists_tallies(at, tallies)
 }
 
 proof fn measures_agree(
   call: Call,
   at: Int,
-  values: [F64?],
+  means: [StepValue],
   measure: Measure,
   cycle: Cycle,
-  tallies: [Tally],
+  tallies: Tallies,
 ) {
-  require call.is_measuring(at, values, measure, cycle, tallies)
-  claim every k, value in values {
+  require call.is_measuring(at, means, measure, cycle, tallies)
+  claim every one in means {
     identical(
-      measured_at(value, measure, cycle, tallies[k]),
-      if value is some(number) and call.usable_mean(at, k) is some(mean) {
-        baselines.measure_one(number, measure, mean)
-      } else {
-        none
-      },
+      baselines.measure_at(one.value, measure, cycle, tallies.at(one.step)),
+      call.value_at(at, one.step),
     )
   }
 }
@@ -136,47 +203,60 @@ proof fn measures_agree(
 proof fn reasons_by_place(
   call: Call,
   anchor: Size,
-  values: [F64?],
+  means: [StepValue],
   measure: Measure,
   cycle: Cycle,
-  tallies: [Tally],
+  tallies: Tallies,
 ) {
   require anchor < call.anchors.size and not call.applies(:no_readings, anchor)
-  require call.is_measuring(call.anchors[anchor], values, measure, cycle, tallies)
-  claim call.applies(:no_matching_baseline, anchor)
-    == every k, value in values { measured_at(value, measure, cycle, tallies[k]) is none }
-
-  claim call.applies(:overflow, anchor) == any k, value in values {
-    measured_at(value, measure, cycle, tallies[k]) is some(number) and not number.is_finite()
+  require call.is_measuring(call.anchors[anchor], means, measure, cycle, tallies)
+  claim call.applies(:no_matching_baseline, anchor) == every one in means {
+    baselines.measure_at(one.value, measure, cycle, tallies.at(one.step)) is none
   }
 
-  measures_agree(call, call.anchors[anchor], values, measure, cycle, tallies)
+  claim call.applies(:overflow, anchor) == any one in means {
+    baselines.measure_at(one.value, measure, cycle, tallies.at(one.step)) is some(number)
+      and not number.is_finite()
+  }
+
+  measures_agree(call, call.anchors[anchor], means, measure, cycle, tallies)
 }
 
 proof fn values_by_place(
   call: Call,
-  track: Track,
-  values: [F64?],
+  at: Int,
+  means: [StepValue],
   measure: Measure,
   cycle: Cycle,
-  tallies: [Tally],
+  tallies: Tallies,
+  measured: [StepValue],
+) {
+  require call.is_measuring(at, means, measure, cycle, tallies)
+  require baselines.is_by_place(measured, means, measure, cycle, tallies)
+  claim call.lists_values(at, measured)
+
+  measures_agree(call, at, means, measure, cycle, tallies)
+}
+
+proof fn places_are_right(
+  call: Call,
+  track: Track,
+  measure: Measure,
+  cycle: Cycle,
+  tallies: Tallies,
 ) {
   require track.anchor < call.anchors.size
+  require call.baseline is some(asked) and asked.measure == measure and asked.cycle == cycle
 
   spec at = call.anchors[track.anchor]
 
-  require call.is_measuring(at, values, measure, cycle, tallies)
+  require call.lists_tallies(at, tallies) and track.values.size == call.window.step_count()
   require track.baseline is some(level)
-    and identical(level.places, tallies.map(tally => tally.place))
-  require track.values.size == values.size and every k, value in values {
-    identical(track.values[k], measured_at(value, measure, cycle, tallies[k]))
-      and identical(value, step_mean(call.samples, at, track.span, k, call.window))
-      and (value is not none)
-        == any sample in call.samples { is_in_step(track.span, k, sample.at - at, call.window) }
-  }
+    and level.places.size == track.values.size
+    and every k, place in level.places { identical(place, tallies.at(k).place) }
+  require every k, value in track.values { value is none or call.can_measure(at, k) }
 
-  claim call.has_right_values(track) and call.shows_samples(track) and call.has_right_places(track)
-  claim is_backed_by_places(track, measure, cycle)
+  claim call.has_right_places(track) and is_backed_by_places(track, measure, cycle)
   claim measure is :difference or call.divides_by_no_zero(track)
 }
 

@@ -20,6 +20,19 @@ spec fn values_at(
     .map(sample => sample.value)
 }
 
+spec fn are_groups(
+  groups: Map<Int, List<F64>>,
+  samples: [Sample],
+  anchor: Int,
+  window: Window,
+  steps_per_cycle: Int,
+) -> Bool {
+  every place: Int {
+    values = values_at(place, samples, anchor, window, steps_per_cycle)
+    if groups.get(place) is some(group) { identical(group, values) } else { values.is_empty() }
+  }
+}
+
 proof fn groups_match(cycle: Cycle, window: Window, samples: [Sample], anchor: Int, k: Int) {
   require window.is_valid() and cycle.is_valid_for(window) and k >= 0
 
