@@ -73,8 +73,16 @@ The anchors' times alone decide this, so an excluded anchor still holds its wind
 The mean and `min_readings` go by the readings that are left, and each of them weighs the same.
 
 Take care over what a baseline holds. One that lies inside the window measures those readings partly
-or wholly against themselves, which pulls them toward no change. Under `:share`, a baseline includes
-the effects of any earlier events that fall in it.
+or wholly against themselves, which pulls them toward no change.
+
+**Under `:share` and `:midpoint`, a baseline can include an earlier event's effect.** Under `:share`, it
+has any that falls in it. Under `:midpoint`, it has the part of an overlap that its anchor kept. Say
+that two price cuts, eight days apart, each lift sales by 50% for a week. With the demo's settings, a
+week either side and a baseline from -7 to 0, the second cut shows 9%.
+
+Under `:midpoint`, a baseline that ends where the window starts, or earlier, takes nothing from any
+window. From -21 to -14, both of those cuts show 50%. Such a baseline may need to reach further back to
+find enough readings, and it can still include an effect that outlasts its own event's window.
 
 The call fails if the window, the baseline or its cycle is invalid, or if a value is infinite or NaN.
 Then `:not_finite` has the position of the first such reading.
@@ -273,7 +281,8 @@ into each mean and each summary, but **the arithmetic of means and summaries is 
 - Under `:share`, a baseline has every time that it asks for. Under `:midpoint` and `:drop`, it loses
   just the two kinds in "What you pass", and so only to another anchor's window or an earlier anchor's
   baseline. Under those two rules, a baseline that touches or overlaps its own window goes back no
-  further than the end of the previous window.
+  further than the end of the previous window, and one that ends where its window starts, or earlier,
+  has no time that's in any anchor's window.
 - A baseline's count and mean come from exactly the readings in its spans that aren't missing. The
   spans come earliest first, none is empty, and no two touch.
 

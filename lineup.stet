@@ -214,6 +214,14 @@ pub fn line_up(
     every track in result.used { call.stops_at_previous_window(track) }
   }
 
+  // Unless windows are shared, a baseline that ends by its window's start is outside every window.
+  claim if succeeds
+      and overlap is not :share
+      and baseline is some(asked)
+      and asked.to <= -window.before {
+    every track in result.used { call.avoids_every_window(track) }
+  }
+
   // Unless overlaps are dropped, no reading in any anchor's window goes to nobody.
   claim if succeeds and overlap is not :drop {
     every sample in call.samples { call.accounts_for(sample.at, result.used, result.excluded) }

@@ -224,6 +224,15 @@ spec fn Call.stops_at_previous_window(self, track: Track) -> Bool {
   }
 }
 
+spec fn Call.avoids_every_window(self, track: Track) -> Bool {
+  at = @anchors.get(track.anchor) else return false
+  level = track.baseline else return false
+  every offset: Int {
+    not spans.cover(level.spans, offset)
+      or every other in @anchors { not @window.reaches(at + offset - other) }
+  }
+}
+
 spec fn Call.has_right_values(self, track: Track) -> Bool {
   at = @anchors.get(track.anchor) else return false
   every k, value in track.values {
