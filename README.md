@@ -206,8 +206,13 @@ the first total that's too large for an F64. The anchor is still used, and its v
 totals may come from fewer anchors, which `count` shows.
 
 **A sum of daily percent changes isn't the percent change for the week.** Seven days that are each up
-10% add up to 70, though the week is up 10%. Nor is a sum of ratios the week's ratio. For extra sales,
-use `:difference`.
+10% add up to 70, though the week is up 10%. Nor is a sum of ratios the week's ratio.
+
+**Under `:difference`, a total is the extra sales only when each step holds one reading,** since a step
+adds the mean of its readings. If daily sales go from 10 to 15 at the anchor, two weeks bring 70 extra.
+The total is 70 with a step of 1, but 10 with a step of 7. So use a step as short as the time between
+your readings. Or first add up each step's sales into one reading, and the baseline's in the same way,
+and give `none` for a step with a figure missing. Those sums have to start where each anchor's steps do.
 
 ## What you get
 - `offsets` has each step's `offset`, the `count` of anchors with a value there, and a `summary` of

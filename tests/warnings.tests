@@ -26,3 +26,21 @@ test "at the midpoint, a baseline that ends before the window takes nothing from
   expect reasons(line_up(two_cuts(), [20, 28], days(7, 7), :midpoint, percent_from(-14, -7)))
     == ["1: too little baseline (0 of 4 readings)"]
 }
+
+// Returns the last total of the two weeks from day 14.
+fn total_of_two_weeks(readings: [Reading], step: Int) -> F64? {
+  baseline = Baseline { from: -14, to: 0, min_readings: 1, measure: :difference }
+  window = Window { before: 0, after: 14, step }
+  found = line_up(readings, [14], window, :share, baseline, with_totals: true)
+  try found.used[0].totals.last()
+}
+
+test "a total is the extra sales only when each step holds one reading" {
+  by_day = daily(List.filled_by(28, day => if day < 14 { 10.0 } else { 15.0 }))
+  expect total_of_two_weeks(by_day, 1) == 70.0
+  expect total_of_two_weeks(by_day, 7) == 10.0
+
+  by_week =
+    List.filled_by(4, week => Reading { at: 7 * week, value: if week < 2 { 70.0 } else { 105.0 } })
+  expect total_of_two_weeks(by_week, 7) == 70.0
+}
