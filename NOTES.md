@@ -63,7 +63,6 @@
   missing, a midpoint cut it off or its place can't be used. They also end at the first total that's
   too large for an F64. The anchor is still used, and a gap before offset 0 ends nothing.
 - Each offset has a count and a summary of the totals there, apart from those of the values.
-- A midpoint may fall inside a step. Each anchor then has the mean of the readings on its side.
 - Readings at the same time all count, toward a step's mean and toward `min_readings`.
 - Anchors at the same time are all used under `:share`, and all excluded under `:drop`.
 - If several reasons apply to an anchor, it gets the first in README.md's table.

@@ -54,6 +54,14 @@ their mean is the anchor's value there. For daily totals, add up each day's sale
 | `:midpoint` | Gives a reading that several windows cover to the nearest of their anchors, or to the later one in a tie. |
 | `:drop` | Excludes every window that overlaps another. |
 
+**A midpoint can fall inside a step.** That step then has the mean of only the part that was kept, and
+its anchor still counts there. Take hourly readings that are 10 until noon and 30 after on every day,
+with steps of a day and four days either side. Anchors at midnight a week apart are cut at noon. Against
+last year's whole days, the first and last offsets have medians of +25% and -25%, though nothing
+happened. To tell, look at each used anchor's `span` in the result. If its `from` or `to` isn't a
+multiple of `step`, the step with that offset in it was cut. Here the spans are -96 to 84 and -84 to 96
+hours, with a step of 24.
+
 **The baseline** is optional. It's the mean of the readings at offsets from `from` up to just short of
 `to`, which is 0 at most, and `min_readings` is at least 1. It may lie inside the window or before
 it. Each value then becomes its `:difference`, `:ratio` or `:percent_change` from that mean.

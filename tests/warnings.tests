@@ -44,3 +44,22 @@ test "a total is the extra sales only when each step holds one reading" {
     List.filled_by(4, week => Reading { at: 7 * week, value: if week < 2 { 70.0 } else { 105.0 } })
   expect total_of_two_weeks(by_week, 7) == 70.0
 }
+
+test "a step that a midpoint cuts has the mean of the part that was kept, and the span shows it" {
+  readings = daily(List.filled_by(412 * 24, hour => if hour % 24 < 12 { 10.0 } else { 30.0 }))
+  window = Window { before: 96, after: 96, step: 24 }
+  last_year = Baseline {
+    from: -368 * 24,
+    to: -361 * 24,
+    min_readings: 1,
+    measure: :percent_change,
+    cycle: each(none, Cycle { length: 7 * 24, min_readings: 1 }),
+  }
+
+  found = line_up(readings, [400 * 24, 407 * 24], window, :midpoint, last_year)
+  expect found.offsets.map(offset => offset.summary?.median)
+    == [25.0, 0.0, 0.0, 0.0, 0.0, 0.0, 0.0, -25.0]
+  expect counts(found) == List.filled(8, 2)
+  expect found.used.map(track => track.span)
+    == [Span { from: -96, to: 84 }, Span { from: -84, to: 96 }]
+}
