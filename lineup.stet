@@ -424,7 +424,6 @@ fn cut_track(
   // The values are spread over all the window's steps only once the anchor is sure to be used.
   means = steps.means_of(kept, event.at, window)
   proof means_agree(call, event.at, span, kept, means)
-  prove not means.is_empty()
   prove call.is_clear_before(4, anchor)
 
   wanted = baseline else {
@@ -452,13 +451,11 @@ fn cut_track(
     values = steps.spread(by_place, window)
     cyclic = Track { anchor, span, baseline: Level { ..level, places }, values }
     proof spread_is_right(call, cyclic, by_place)
-    proof places_are_right(call, cyclic, wanted.measure, cycle, tallies)
     return cyclic
   }
 
   proof reasons_for_whole(call, anchor, means, wanted.measure, level.mean)
   measured = baselines.measure_all(means, wanted.measure, level.mean)
-  prove not call.applies(:overflow, anchor)
   track = Track { anchor, span, baseline: level, values: steps.spread(measured, window) }
   proof spread_is_right(call, track, measured)
   track

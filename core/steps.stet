@@ -73,7 +73,7 @@ pub spec fn holds(step: Int, offset: Int, window: Window) -> Bool {
   from <= offset < from + window.step
 }
 
-pub spec fn step_of(offset: Int, window: Window) -> Int {
+spec fn step_of(offset: Int, window: Window) -> Int {
   if window.step <= 0 { 0 } else { (offset + window.before) / window.step }
 }
 

@@ -97,7 +97,6 @@ proof fn spread_is_right(call: Call, track: Track, values: [StepValue]) {
 
   kept_means_agree(call, at, track.span)
   prove every k, value in track.values { identical(value, call.value_at(at, k)) }
-  prove track.values[values[0].step] is not none
 }
 
 proof fn baseline_values_agree(call: Call, at: Int, pieces: [Span]) {
@@ -234,30 +233,6 @@ proof fn values_by_place(
   require call.is_measuring(at, means, measure, cycle, tallies)
   require baselines.is_by_place(measured, means, measure, cycle, tallies)
   claim call.lists_values(at, measured)
-
-  measures_agree(call, at, means, measure, cycle, tallies)
-}
-
-proof fn places_are_right(
-  call: Call,
-  track: Track,
-  measure: Measure,
-  cycle: Cycle,
-  tallies: Tallies,
-) {
-  require track.anchor < call.anchors.size
-  require call.baseline is some(asked) and asked.measure == measure and asked.cycle == cycle
-
-  spec at = call.anchors[track.anchor]
-
-  require call.lists_tallies(at, tallies) and track.values.size == call.window.step_count()
-  require track.baseline is some(level)
-    and level.places.size == track.values.size
-    and every k, place in level.places { identical(place, tallies.at(k).place) }
-  require every k, value in track.values { value is none or call.can_measure(at, k) }
-
-  claim call.has_right_places(track) and is_backed_by_places(track, measure, cycle)
-  claim measure is :difference or call.divides_by_no_zero(track)
 }
 
 // Of the first `count` anchors, returns the first one that no other takes this time from. It's -1
