@@ -1,12 +1,7 @@
 # Notes
 
 ## Open questions about the spec
-- Should a running total carry on past a step that has no value? The ticket doesn't say. I took it
-  that it doesn't, since skipping the step would count it as zero, against rule 1. So with a weekly
-  cycle and `:percent_change`, a shop that's shut on Sundays has no totals from the first Sunday on.
-- Does "a few seconds at most" for a million steps cover many anchors? I took it that it doesn't, as
-  it doesn't without totals. With a reading in every step, 10 anchors take 1.7 seconds without totals
-  and 2.2 with them. The 119 that the default `max_bytes` allows with totals take 19 and 22.
+None.
 
 ## Rules that must always hold
 1. A missing reading never counts as zero, whether in a window, a baseline, a running total or a
@@ -73,7 +68,7 @@
 - Long shared windows and baselines may take the time that README.md gives, with a cycle too. Under
   `:midpoint` and `:drop`, a baseline that lies behind thousands of other anchors takes about as long
   as a near one.
-- A window of a million steps around a few anchors takes a few seconds at most, with totals too. A
-  call without totals is no slower for their being offered.
+- A window of a million steps around a few used anchors takes a few seconds at most, with totals too.
+  Many used anchors may take longer. A call without totals is no slower for their being offered.
 - A very long cycle costs no more time or memory than a short one, and a baseline isn't gone through
   again for each step.

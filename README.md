@@ -259,13 +259,18 @@ they share many readings. That holds even if each baseline lies behind thousands
 With a cycle they take about a second and 350 MB, however long the cycle is. Totals add about a
 tenth of a second and 60 MB.
 
-A window of a million steps, each with a reading, takes about a sixth of a second for each anchor.
-Totals make that at most about a third longer.
+A window of a million steps, each with a reading, takes about a tenth of a second for each used
+anchor. Totals make that at most about a third longer.
+
+An excluded anchor may take time for the readings in its window and its baseline, but takes none for
+steps that hold none of them. So with two months of readings by the second and a day either side,
+`:midpoint` excludes 10,000 anchors in under half a second, whatever the reason.
 
 Under `:share`, each anchor adds up its whole window and baseline afresh, at about a billion readings
-a second. So 20,000 baselines that each reach back to the first of a million readings take 8 seconds,
-and twice as many of both take four times as long. A cycle adds one more pass over each baseline, which
-makes such calls three to five times as slow.
+a second. So 20,000 baselines that each reach back to the first of a million readings take 8 or 9
+seconds, and twice as many of both take four times as long. A cycle adds one more pass over each
+baseline, which makes such calls three to five times as slow, or up to nine if the readings are many
+steps apart.
 
 ## What's proved
 `line_up` never panics, unless memory runs out or a summary's arithmetic goes wrong. The rules below
@@ -343,6 +348,7 @@ The claims are at the top of `line_up` and `totals_change_nothing_else` in lineu
   baselines.
 - That a cycle stays fast at that size, even if it's very long or its baselines are.
 - That totals stay fast over a window of a million steps, with three anchors.
+- That an excluded anchor takes no time for steps without readings.
 
 The tests use examples, and compare generated cases with a slow model. They also move those cases to
 the ends of time, and stretch them to very long windows and baselines.

@@ -5,9 +5,10 @@ pub type Reason =
   | overlaps(Size)      // Overlaps are dropped, and this is one of the anchors that it overlaps.
   | no_readings
   | too_little_baseline(Shortfall)
-  | baseline_not_positive(F64)  // A ratio or a percent change needs a baseline above zero.
+  // A ratio or a percent change needs a mean that counts as above zero.
+  | baseline_not_positive(F64)
   | no_matching_baseline  // With a cycle, none of its readings is at a place that can be used.
-  | overflow  // Measuring a value against the baseline gave more than an F64 can hold.
+  | overflow              // Measuring a value against the baseline gave more than an F64 can hold.
 
 pub data Shortfall { found: Size, needed: Int }
 
