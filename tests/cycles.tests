@@ -2,7 +2,7 @@
 import lineup {
   Baseline, Cycle, Level, Measure, Overlap, Place, Reading, Shortfall, Span, Window, line_up,
 }
-import ./helpers { counts, daily, days, means, numbered, reasons, rows }
+import ./helpers { between, counts, cycle_of, daily, days, means, numbered, reasons, rows }
 
 const week = [10.0, 20.0, 30.0, 40.0, 50.0, 100.0, 30.0]
 const weekly = Cycle { length: 7, min_readings: 1 }
@@ -21,10 +21,6 @@ fn sales() -> List<Reading> {
 }
 
 fn place(count: Size, mean: F64?) -> Place { Place { count, mean } }
-
-fn between(from: Int, to: Int, length: Int, measure: Measure = :difference) -> Baseline {
-  Baseline { from, to, min_readings: 1, measure, cycle: Cycle { length, min_readings: 1 } }
-}
 
 test "each day is measured against the same weekday" {
   found = line_up(sales(), [28], days(7, 7), :share, three_weeks)
@@ -97,12 +93,13 @@ test "an anchor with no reading at a usable place is excluded, unless an earlier
 
 test "a usable place is no match if the window has no reading there" {
   readings = daily([1.0, none, none, 4.0])
-  expect reasons(line_up(readings, [2], days(0, 2), :share, between(-2, 0, 2)))
+  expect reasons(line_up(readings, [2], days(0, 2), :share, between(-2, 0, cycle: cycle_of(2))))
     == ["0: no matching baseline"]
 }
 
 test "a very long cycle is answered at once" {
-  found = line_up(sales(), [28], days(7, 7), :share, between(-28, -7, 700_000_000_000_000_000))
+  baseline = between(-28, -7, cycle: cycle_of(700_000_000_000_000_000))
+  found = line_up(sales(), [28], days(7, 7), :share, baseline)
   expect reasons(found) == ["0: no matching baseline"]
 }
 
@@ -120,20 +117,18 @@ test "a cycle that isn't whole steps, or needs no readings, is refused" {
 
 test "a cycle is checked right after the baseline" {
   readings = daily([F64.nan()])
-  expect line_up(
-    readings,
-    [0],
-    Window { before: 0, after: 1, step: 0 },
-    :share,
-    between(-1, 0, 0),
-  ) fails :invalid_window
-  expect line_up(readings, [0], days(0, 1), :share, between(0, 0, 0)) fails :invalid_baseline
-  expect line_up(readings, [0], days(0, 1), :share, between(-1, 0, 0), 0) fails :invalid_cycle
+  bad_cycle = between(-1, 0, cycle: cycle_of(0))
+  bad_window = Window { before: 0, after: 1, step: 0 }
+  bad_baseline = Baseline { ..bad_cycle, from: 0 }
+  expect line_up(readings, [0], bad_window, :share, bad_cycle) fails :invalid_window
+  expect line_up(readings, [0], days(0, 1), :share, bad_baseline) fails :invalid_baseline
+  expect line_up(readings, [0], days(0, 1), :share, bad_cycle, 0) fails :invalid_cycle
 }
 
 test "a place has only the readings that the overlap rule leaves to its baseline" {
   overlap = each(Overlap.midpoint, Overlap.drop)
-  found = line_up(numbered(70), [20, 40], days(2, 2), overlap, between(-25, -15, 7))
+  baseline = between(-25, -15, cycle: cycle_of(7))
+  found = line_up(numbered(70), [20, 40], days(2, 2), overlap, baseline)
   expect rows(found) == ["0: 14 - - 21", "1: 17.5 - - -"]
   expect found.used[1].baseline == Level {
     spans: [Span { from: -25, to: -22 }, Span { from: -18, to: -15 }],
@@ -147,19 +142,20 @@ test "a place has only the readings that the overlap rule leaves to its baseline
 
 test "each reading at a place weighs the same, however the steps divide them" {
   window = Window { before: 2, after: 4, step: 2 }
-  found = line_up(numbered(70), [11], window, :share, between(-11, -2, 4))
+  found = line_up(numbered(70), [11], window, :share, between(-11, -2, cycle: cycle_of(4)))
   expect found.used[0].baseline?.places == [place(4, 3.5), place(5, 4.4), place(4, 3.5)]
   expect means(found) == [6.0, 11.5 - 4.4, 10.0]
 }
 
 test "a step with no reading still shows what was expected there" {
-  found = line_up(daily([1.0, 2.0, none, 5.0]), [2], days(0, 2), :share, between(-2, 0, 2))
+  baseline = between(-2, 0, cycle: cycle_of(2))
+  found = line_up(daily([1.0, 2.0, none, 5.0]), [2], days(0, 2), :share, baseline)
   expect rows(found) == ["0: - 3"]
   expect found.used[0].baseline?.places == [place(1, 1.0), place(1, 2.0)]
 }
 
 test "a whole baseline that isn't positive excludes no anchor" {
-  baseline = between(-2, 0, 2, each(Measure.ratio, Measure.percent_change))
+  baseline = between(-2, 0, each(Measure.ratio, Measure.percent_change), cycle: cycle_of(2))
   found = line_up(daily([-9.0, 1.0, 3.0, 2.0]), [2], days(0, 2), :share, baseline)
   expect counts(found) == [0, 1] and found.used[0].baseline?.mean == -4.0
   expect reasons(line_up(daily([-9.0, 0.0, 3.0, 2.0]), [2], days(0, 2), :share, baseline))
@@ -168,7 +164,7 @@ test "a whole baseline that isn't positive excludes no anchor" {
 
 test "only a value that's measured can overflow" {
   readings = daily([1.0, 1e-300, 1.0, 1e300, 2.0])
-  baseline = between(-3, 0, 2, :ratio)
+  baseline = between(-3, 0, :ratio, cycle: cycle_of(2))
   expect line_up(readings, [3], days(0, 2), :share, baseline).excluded[0].reason == :overflow
   stricter = Baseline { ..baseline, cycle: Cycle { length: 2, min_readings: 2 } }
   expect rows(line_up(readings, [3], days(0, 2), :share, stricter)) == ["0: - 2"]

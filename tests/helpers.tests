@@ -1,4 +1,4 @@
-import lineup { Lineup, Reading, Window }
+import lineup { Baseline, Cycle, Lineup, Measure, Reading, Window }
 
 // Returns a reading for each of the days 0, 1, 2 and so on.
 pub fn daily(values: [F64?]) -> List<Reading> {
@@ -11,6 +11,19 @@ pub fn numbered(days: Size) -> List<Reading> {
 }
 
 pub fn days(before: Int, after: Int) -> Window { Window { before, after, step: 1 } }
+
+// Returns a baseline over the offsets from `from` up to `to`.
+pub fn between(
+  from: Int,
+  to: Int,
+  measure: Measure = :difference,
+  min_readings: Int = 1,
+  cycle: Cycle? = none,
+) -> Baseline {
+  Baseline { from, to, min_readings, measure, cycle }
+}
+
+pub fn cycle_of(length: Int, min_readings: Int = 1) -> Cycle { Cycle { length, min_readings } }
 
 pub fn means(found: Lineup) -> List<F64?> { found.offsets.map(offset => offset.summary?.mean) }
 

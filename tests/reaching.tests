@@ -1,12 +1,8 @@
 // Baselines that reach past other anchors. Each reading's value is its day.
-import lineup { Baseline, Level, Lineup, Overlap, Reading, Span, line_up }
-import ./helpers { days, numbered, reasons, rows }
+import lineup { Level, Lineup, Overlap, Reading, Span, line_up }
+import ./helpers { between, days, numbered, reasons, rows }
 
 const unshared = [Overlap.midpoint, Overlap.drop]
-
-fn between(from: Int, to: Int, min_readings: Int = 1) -> Baseline {
-  Baseline { from, to, min_readings, measure: :difference }
-}
 
 fn level(pieces: [(Int, Int)], count: Size, mean: F64) -> Level {
   Level { spans: pieces.map(((from, to)) => Span { from, to }), count, mean }
@@ -15,8 +11,8 @@ fn level(pieces: [(Int, Int)], count: Size, mean: F64) -> Level {
 fn levels(found: Lineup) -> List<Level> { found.used.filter_map(track => track.baseline) }
 
 test "each anchor has the same week last year" {
-  found =
-    line_up(numbered(800), [500, 600, 700], days(7, 7), each(unshared), between(-364, -357, 4))
+  baseline = between(-364, -357, min_readings: 4)
+  found = line_up(numbered(800), [500, 600, 700], days(7, 7), each(unshared), baseline)
   expect levels(found) == [139.0, 239.0, 339.0].map(mean => level([(-364, -357)], 7, mean))
   expect found.offsets[7].offset == 0 and found.offsets[7].count == 3
   expect found.offsets[7].summary?.median == 361.0
@@ -29,7 +25,8 @@ test "a baseline skips another anchor's window" {
 }
 
 test "only the readings that are left count toward min_readings" {
-  found = line_up(numbered(800), [20, 40], days(2, 2), :midpoint, between(-25, -15, 7))
+  baseline = between(-25, -15, min_readings: 7)
+  found = line_up(numbered(800), [20, 40], days(2, 2), :midpoint, baseline)
   expect reasons(found)
     == ["0: too little baseline (5 of 7 readings)", "1: too little baseline (6 of 7 readings)"]
 }
@@ -57,14 +54,15 @@ test "a time that two baselines ask for goes to the earlier anchor, unless windo
 }
 
 test "a baseline that lies wholly in another window has nothing" {
-  found = line_up(numbered(800), [30, 44], days(7, 7), :midpoint, between(-21, -7, 5))
+  found = line_up(numbered(800), [30, 44], days(7, 7), :midpoint, between(-21, -7, min_readings: 5))
   expect levels(found) == [level([(-21, -7)], 14, 15.5)]
   expect reasons(found) == ["1: too little baseline (0 of 5 readings)"]
 }
 
 test "all of 14 price cuts in a year are measured against the same week last year" {
   cuts = List.filled_by(14, k => 400 + 26 * k)
-  found = line_up(numbered(800), cuts, days(7, 7), each(unshared), between(-364, -357, 4))
+  baseline = between(-364, -357, min_readings: 4)
+  found = line_up(numbered(800), cuts, days(7, 7), each(unshared), baseline)
   expect levels(found) == cuts.map(day => level([(-364, -357)], 7, F64(day - 361)))
 }
 

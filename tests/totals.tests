@@ -1,8 +1,6 @@
 // Running totals, which add up each anchor's values from offset 0.
-import lineup {
-  Baseline, Cycle, Lineup, Measure, Offset, Overlap, Reading, Summary, Window, line_up,
-}
-import ./helpers { counts, daily, days, rows }
+import lineup { Baseline, Cycle, Lineup, Offset, Overlap, Reading, Summary, Window, line_up }
+import ./helpers { between, counts, daily, days, rows }
 
 // A month of 10 a day, with events on days 10 and 20.
 fn sales() -> List<Reading> {
@@ -10,10 +8,6 @@ fn sales() -> List<Reading> {
   for k, value in [15.0, 13.0, 11.0] { values[10 + k] = value }
   for k, value in [18.0, 9.0, 12.0] { values[20 + k] = value }
   daily(values)
-}
-
-fn week_before(measure: Measure) -> Baseline {
-  Baseline { from: -7, to: -2, min_readings: 1, measure }
 }
 
 fn totaled(
@@ -39,12 +33,12 @@ fn total_counts(found: Lineup) -> List<Int> { found.totals.map(offset => Int(off
 fn medians(offsets: [Offset]) -> List<F64?> { offsets.map(offset => offset.summary?.median) }
 
 test "each anchor's values are added up from offset 0" {
-  found = totaled(sales(), [10, 20], days(2, 3), :share, week_before(:difference))
+  found = totaled(sales(), [10, 20], days(2, 3), :share, between(-7, -2))
   expect total_rows(found) == ["- - 5 8 9", "- - 8 7 9"]
 }
 
 test "totals add up the values that the result gives, by any measure or none" {
-  percent = totaled(sales(), [10, 20], days(2, 3), :share, week_before(:percent_change))
+  percent = totaled(sales(), [10, 20], days(2, 3), :share, between(-7, -2, :percent_change))
   expect total_rows(percent) == ["- - 50 80 90", "- - 80 70 90"]
   expect total_rows(totaled(sales(), [10, 20], days(2, 3))) == ["- - 15 28 39", "- - 18 27 39"]
 }
@@ -104,14 +98,14 @@ test "there are no totals unless they're asked for" {
 }
 
 test "each offset counts and summarizes its totals, and has none before offset 0" {
-  found = totaled(sales(), [10, 20], days(2, 3), :share, week_before(:difference))
+  found = totaled(sales(), [10, 20], days(2, 3), :share, between(-7, -2))
   expect found.totals.map(offset => offset.offset) == [-2, -1, 0, 1, 2]
   expect total_counts(found) == [0, 0, 2, 2, 2] and counts(found) == [2, 2, 2, 2, 2]
   expect medians(found.totals) == [none, none, 6.5, 7.5, 9.0]
 }
 
 test "the median of the totals isn't the total of the medians" {
-  found = totaled(sales(), [7, 10, 20], days(2, 3), :share, week_before(:difference))
+  found = totaled(sales(), [7, 10, 20], days(2, 3), :share, between(-7, -2))
   expect total_rows(found)[0] == "- - 0 0 0"
   expect medians(found.totals[2..]) == [5.0, 7.0, 9.0]
   expect medians(found.offsets[2..]) == [5.0, 0.0, 1.0]
@@ -153,7 +147,7 @@ test "totals that are further apart than a float can hold have a finite summary"
 
 test "totals count toward the limit only if they're asked for" {
   window = days(2, 3)
-  baseline = week_before(:difference)
+  baseline = between(-7, -2)
   expect totaled(sales(), [10, 20], window, :share, baseline, 1280)
     == totaled(sales(), [10, 20], window, :share, baseline)
   expect totaled(sales(), [10, 20], window, :share, baseline, 1279) fails :too_large
@@ -164,7 +158,7 @@ test "with totals, each step counts 96 more bytes, and 16 more for each used anc
   count = each(0..4)
   cycle: Cycle? = if each(false, true) { Cycle { length: 1, min_readings: 1 } } else { none }
   per_anchor = if cycle is none { 32 } else { 64 }
-  baseline = Baseline { ..week_before(:difference), cycle }
+  baseline = between(-7, -2, cycle: cycle)
   anchors = List.filled(count, 10) + [99]
   bytes = 5 * (192 + per_anchor * count)
   expect totaled(sales(), anchors, days(2, 3), :share, baseline, bytes).used.size == count

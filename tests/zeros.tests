@@ -1,12 +1,8 @@
 // Baselines whose readings come to nothing, though their floats may leave a little over.
 import lineup { Baseline, Cycle, Measure, Place, Reading, line_up }
-import ./helpers { counts, daily, days, means, reasons, rows }
+import ./helpers { between, counts, daily, days, means, reasons, rows }
 
 const net_sales = [-19.99, -5.01, 25.0]
-
-fn three_days(measure: Measure) -> Baseline {
-  Baseline { from: -3, to: 0, min_readings: 3, measure }
-}
 
 // Days 0 to 2 are the baseline of an anchor on day 3, and days 10 to 12 of one on day 13.
 fn two_events(first: [F64]) -> List<Reading> {
@@ -17,22 +13,24 @@ test "a baseline that comes to zero excludes its anchor, on whichever side its f
   sign = each(1.0, -1.0)
   (measure, mean) = each((Measure.percent_change, 10.0), (Measure.ratio, 1.1))
   readings = two_events(net_sales.map(amount => sign * amount))
-  found = line_up(readings, [3, 13], days(0, 1), :share, three_days(measure))
+  found = line_up(readings, [3, 13], days(0, 1), :share, between(-3, 0, measure, min_readings: 3))
   expect reasons(found) == ["0: its baseline of 0 isn't above zero"]
   expect counts(found) == [1] and means(found) == [mean]
 }
 
 test "a difference is still taken from a baseline that comes to zero, and from its mean as it is" {
-  found = line_up(two_events(net_sales), [3, 13], days(0, 1), :share, three_days(:difference))
+  baseline = between(-3, 0, :difference, min_readings: 3)
+  found = line_up(two_events(net_sales), [3, 13], days(0, 1), :share, baseline)
   expect rows(found) == ["0: 10", "1: 1"]
 
   readings = two_events([1e12, -1e12, 1.5])
-  expect means(line_up(readings, [3], days(0, 1), :share, three_days(:difference))) == [9.5]
+  expect means(line_up(readings, [3], days(0, 1), :share, baseline)) == [9.5]
 }
 
 test "a small mean is used if it's more than 1e-12 of its own largest reading" {
   (first, value) = each(([1e12, -1e12, 6.0], 5.0), ([1e-20, 1e-20, 1e-20], 1e21))
-  expect means(line_up(two_events(first), [3], days(0, 1), :share, three_days(:ratio))) == [value]
+  baseline = between(-3, 0, :ratio, min_readings: 3)
+  expect means(line_up(two_events(first), [3], days(0, 1), :share, baseline)) == [value]
 }
 
 test "the reason names 0 for a mean that counts as zero, and any other mean as it is" {
@@ -47,7 +45,8 @@ test "the reason names 0 for a mean that counts as zero, and any other mean as i
     ([-1.0, -2.0, -3.0], "-2"),
   )
 
-  expect reasons(line_up(two_events(first), [3], days(0, 1), :share, three_days(:ratio)))
+  baseline = between(-3, 0, :ratio, min_readings: 3)
+  expect reasons(line_up(two_events(first), [3], days(0, 1), :share, baseline))
     == ["0: its baseline of {named} isn't above zero"]
 }
 
