@@ -18,8 +18,8 @@ fn main() {
   limit = time_of(() => check_near_baselines(readings, anchors, :share)) * 10
   for overlap in [Overlap.midpoint, Overlap.drop] {
     near = time_of(() => check_near_baselines(readings, anchors, overlap))
-    distant = time_of(() => check_distant_baselines(readings, anchors, overlap))
-    cyclic = time_of(() => check_distant_cycles(readings, anchors, overlap))
+    distant = time_of(() => check_distant_baselines(readings, anchors, overlap, has_cycle: false))
+    cyclic = time_of(() => check_distant_baselines(readings, anchors, overlap, has_cycle: true))
     if near > limit or distant > limit or cyclic > limit {
       panic("{overlap} took {near}, {distant} and {cyclic}, against a limit of {limit}")
     }
@@ -70,48 +70,30 @@ fn check_near_baselines(readings: [Reading], anchors: [Int], overlap: Overlap) {
 }
 
 // Each baseline asks for all of history up to 5,000 anchors ago. It's left with the 30 minutes
-// between the two windows there, since earlier baselines ask for the rest.
-fn check_distant_baselines(readings: [Reading], anchors: [Int], overlap: Overlap) {
+// between the two windows there, since earlier baselines ask for the rest. That's three readings of
+// 10 at each place in a ten-minute cycle.
+fn check_distant_baselines(readings: [Reading], anchors: [Int], overlap: Overlap, has_cycle: Bool) {
   window = Window { before: 10, after: 10, step: 1 }
   baseline = Baseline {
     from: Int.min_value(),
     to: -250_000,
     min_readings: 30,
-    measure: :difference,
+    measure: if has_cycle { :ratio } else { :difference },
+    cycle: if has_cycle { Cycle { length: 10, min_readings: 3 } } else { none },
   }
 
   found = lineup.line_up(readings, anchors, window, overlap, baseline)
   if found.used.size != anchor_count - 5000 { panic("{overlap} used {found.used.size} anchors") }
+
+  places = List.filled(if has_cycle { 20 } else { 0 }, Place { count: 3, mean: 10.0 })
+  level = Level { spans: [Span { from: -250_040, to: -250_010 }], count: 30, mean: 10.0, places }
+  (steady, risen) = if has_cycle { (1.0, 1.5) } else { (0.0, 5.0) }
+  values: List<F64?> = List.filled_by(20, k => if k < 10 { steady } else { risen })
 
   // The earliest of those has the minutes before the first window instead.
   for track in found.used[..found.used.size - 1] {
-    if track.baseline
-        != Level { spans: [Span { from: -250_040, to: -250_010 }], count: 30, mean: 10.0 } {
-      panic("{overlap} has the wrong baseline for anchor {track.anchor}")
-    }
-  }
-}
-
-// The same baselines have three readings of 10 at each place in a ten-minute cycle.
-fn check_distant_cycles(readings: [Reading], anchors: [Int], overlap: Overlap) {
-  window = Window { before: 10, after: 10, step: 1 }
-  cycle = Cycle { length: 10, min_readings: 3 }
-  baseline = Baseline {
-    from: Int.min_value(),
-    to: -250_000,
-    min_readings: 30,
-    measure: :ratio,
-    cycle,
-  }
-
-  found = lineup.line_up(readings, anchors, window, overlap, baseline)
-  if found.used.size != anchor_count - 5000 { panic("{overlap} used {found.used.size} anchors") }
-
-  places = List.filled(20, Place { count: 3, mean: 10.0 })
-  values: List<F64?> = List.filled_by(20, k => if k < 10 { 1.0 } else { 1.5 })
-  for track in found.used[..found.used.size - 1] {
-    if track.baseline?.places != places or track.values != values {
-      panic("{overlap} has the wrong places for anchor {track.anchor}")
+    if track.baseline != level or track.values != values {
+      panic("{overlap} has the wrong baseline or values for anchor {track.anchor}")
     }
   }
 }

@@ -1,4 +1,4 @@
-import lineup { Baseline, Cycle, Lineup, Measure, Reading, Window }
+import lineup { Baseline, Cycle, Lineup, Measure, Offset, Reading, Window }
 
 // Returns a reading for each of the days 0, 1, 2 and so on.
 pub fn daily(values: [F64?]) -> List<Reading> {
@@ -25,14 +25,26 @@ pub fn between(
 
 pub fn cycle_of(length: Int, min_readings: Int = 1) -> Cycle { Cycle { length, min_readings } }
 
-pub fn means(found: Lineup) -> List<F64?> { found.offsets.map(offset => offset.summary?.mean) }
+// Which of a result's figures to look at.
+pub type Figures = values | totals
 
-pub fn counts(found: Lineup) -> List<Int> { found.offsets.map(offset => Int(offset.count)) }
+fn offsets_of(found: Lineup, figures: Figures) -> [Offset] {
+  if figures is :totals { found.totals } else { found.offsets }
+}
 
-// Shows each used anchor's values, with a dash where it has none.
-pub fn rows(found: Lineup) -> List<Text> {
+pub fn means(found: Lineup, figures: Figures = :values) -> List<F64?> {
+  offsets_of(found, figures).map(offset => offset.summary?.mean)
+}
+
+pub fn counts(found: Lineup, figures: Figures = :values) -> List<Int> {
+  offsets_of(found, figures).map(offset => Int(offset.count))
+}
+
+// Shows each used anchor's figures, with a dash where it has none.
+pub fn rows(found: Lineup, figures: Figures = :values) -> List<Text> {
   found.used.map(track => {
-    cells = track.values.map(value => value.map(number => "{number}") else "-")
+    row = if figures is :totals { track.totals } else { track.values }
+    cells = row.map(figure => figure.map(number => "{number}") else "-")
     "{track.anchor}: {cells.join(" ")}"
   })
 }

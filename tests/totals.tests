@@ -21,46 +21,38 @@ fn totaled(
   line_up(readings, anchors, window, overlap, baseline, max_bytes, with_totals: true)
 }
 
-// Shows each used anchor's totals, with a dash where it has none.
-fn total_rows(found: Lineup) -> List<Text> {
-  found.used.map(track => {
-    track.totals.map(total => total.map(number => "{number}") else "-").join(" ")
-  })
-}
-
-fn total_counts(found: Lineup) -> List<Int> { found.totals.map(offset => Int(offset.count)) }
-
 fn medians(offsets: [Offset]) -> List<F64?> { offsets.map(offset => offset.summary?.median) }
 
 test "each anchor's values are added up from offset 0" {
   found = totaled(sales(), [10, 20], days(2, 3), :share, between(-7, -2))
-  expect total_rows(found) == ["- - 5 8 9", "- - 8 7 9"]
+  expect rows(found, :totals) == ["0: - - 5 8 9", "1: - - 8 7 9"]
 }
 
 test "totals add up the values that the result gives, by any measure or none" {
   percent = totaled(sales(), [10, 20], days(2, 3), :share, between(-7, -2, :percent_change))
-  expect total_rows(percent) == ["- - 50 80 90", "- - 80 70 90"]
-  expect total_rows(totaled(sales(), [10, 20], days(2, 3))) == ["- - 15 28 39", "- - 18 27 39"]
+  expect rows(percent, :totals) == ["0: - - 50 80 90", "1: - - 80 70 90"]
+  expect rows(totaled(sales(), [10, 20], days(2, 3)), :totals)
+    == ["0: - - 15 28 39", "1: - - 18 27 39"]
 }
 
 test "a longer step adds its mean" {
   found = totaled(sales(), [10], Window { before: 2, after: 4, step: 2 })
-  expect total_rows(found) == ["- 14 24.5"]
+  expect rows(found, :totals) == ["0: - 14 24.5"]
 }
 
 test "a window that ends at its anchor is used, and has no totals" {
-  expect total_rows(totaled(sales(), [10], Window { before: 2, after: 0, step: 2 })) == ["-"]
+  expect rows(totaled(sales(), [10], Window { before: 2, after: 0, step: 2 }), :totals) == ["0: -"]
 }
 
 test "under the midpoint rule, each anchor adds up its own side" {
   found = totaled(sales(), [10, 14], days(4, 2), :midpoint)
-  expect total_rows(found) == ["- - - - 15 28", "- - - - 10 20"]
+  expect rows(found, :totals) == ["0: - - - - 15 28", "1: - - - - 10 20"]
 }
 
 test "with a cycle, totals add up what each step measures against its own place" {
   cycle = Cycle { length: 10, min_readings: 1 }
   baseline = Baseline { from: -14, to: 0, min_readings: 1, measure: :difference, cycle }
-  expect total_rows(totaled(sales(), [20], days(0, 3), :share, baseline)) == ["3 -1 0"]
+  expect rows(totaled(sales(), [20], days(0, 3), :share, baseline), :totals) == ["0: 3 -1 0"]
 }
 
 test "totals end at one that's too large, even if a later one would fit" {
@@ -73,23 +65,23 @@ test "totals end at one that's too large, even if a later one would fit" {
 test "totals end at a missing reading, which would otherwise count as zero" {
   found = totaled(daily([1.0, 0.0, none, 4.0, 8.0]), [0, 2, 3], days(1, 4))
   expect rows(found) == ["0: - 1 0 - 4", "1: 0 - 4 8 -", "2: - 4 8 - -"]
-  expect total_rows(found) == ["- 1 1 - -", "- - - - -", "- 4 12 - -"]
+  expect rows(found, :totals) == ["0: - 1 1 - -", "1: - - - - -", "2: - 4 12 - -"]
 }
 
 test "totals end where a midpoint cuts the window" {
   found = totaled(sales(), [10, 14], days(4, 4), :midpoint)
-  expect total_rows(found) == ["- - - - 15 28 - -", "- - - - 10 20 30 40"]
+  expect rows(found, :totals) == ["0: - - - - 15 28 - -", "1: - - - - 10 20 30 40"]
 }
 
 test "totals end at a place that can't be used" {
   cycle = Cycle { length: 3, min_readings: 1 }
   baseline = Baseline { from: -3, to: 0, min_readings: 1, measure: :ratio, cycle }
   found = totaled(daily([2.0, 0.0, 2.0, 3.0, 0.0, 4.0]), [3], days(0, 3), :share, baseline)
-  expect rows(found) == ["0: 1.5 - 2"] and total_rows(found) == ["1.5 - -"]
+  expect rows(found) == ["0: 1.5 - 2"] and rows(found, :totals) == ["0: 1.5 - -"]
 }
 
 test "values before offset 0 can't make a total overflow" {
-  expect total_rows(totaled(daily([1e308, 1e308, 1.0]), [2], days(2, 1))) == ["- - 1"]
+  expect rows(totaled(daily([1e308, 1e308, 1.0]), [2], days(2, 1)), :totals) == ["0: - - 1"]
 }
 
 test "there are no totals unless they're asked for" {
@@ -100,13 +92,13 @@ test "there are no totals unless they're asked for" {
 test "each offset counts and summarizes its totals, and has none before offset 0" {
   found = totaled(sales(), [10, 20], days(2, 3), :share, between(-7, -2))
   expect found.totals.map(offset => offset.offset) == [-2, -1, 0, 1, 2]
-  expect total_counts(found) == [0, 0, 2, 2, 2] and counts(found) == [2, 2, 2, 2, 2]
+  expect counts(found, :totals) == [0, 0, 2, 2, 2] and counts(found) == [2, 2, 2, 2, 2]
   expect medians(found.totals) == [none, none, 6.5, 7.5, 9.0]
 }
 
 test "the median of the totals isn't the total of the medians" {
   found = totaled(sales(), [7, 10, 20], days(2, 3), :share, between(-7, -2))
-  expect total_rows(found)[0] == "- - 0 0 0"
+  expect rows(found, :totals)[0] == "0: - - 0 0 0"
   expect medians(found.totals[2..]) == [5.0, 7.0, 9.0]
   expect medians(found.offsets[2..]) == [5.0, 0.0, 1.0]
   expect found.totals[3].summary == Summary {
@@ -121,14 +113,14 @@ test "the median of the totals isn't the total of the medians" {
 
 test "an anchor whose totals have ended counts only toward the values" {
   found = totaled(daily([1.0, none, 2.0, 4.0, 8.0]), [0, 2], days(0, 3))
-  expect total_counts(found) == [2, 1, 1] and counts(found) == [2, 1, 2]
+  expect counts(found, :totals) == [2, 1, 1] and counts(found) == [2, 1, 2]
   expect medians(found.totals) == [1.5, 6.0, 14.0]
 }
 
 test "excluded anchors have no totals" {
   found = totaled(sales(), [10, 14], days(4, 2), :drop)
   expect found.used.is_empty() and found.excluded.size == 2
-  expect total_counts(found) == [0, 0, 0, 0, 0, 0]
+  expect counts(found, :totals) == [0, 0, 0, 0, 0, 0]
   expect found.totals.all(offset => offset.summary is none)
 }
 
