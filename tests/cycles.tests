@@ -33,13 +33,6 @@ test "each day is measured against the same weekday" {
   }
 }
 
-test "with a cycle, each step counts 48 bytes for each used anchor" {
-  (anchors, bytes) = each(([28, 99, 99], 2016), ([28, 35, 42], 14 * (96 + 3 * 48)))
-  expect line_up(sales(), anchors, days(7, 7), :share, three_weeks, bytes)
-    == line_up(sales(), anchors, days(7, 7), :share, three_weeks)
-  expect line_up(sales(), anchors, days(7, 7), :share, three_weeks, bytes - 1) fails :too_large
-}
-
 test "without a cycle, each day is measured against the one mean, and there are no places" {
   found = line_up(sales(), [28], days(7, 7), :share, Baseline { ..three_weeks, cycle: none })
   expect means(found)[7] == -62.5

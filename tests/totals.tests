@@ -16,9 +16,8 @@ fn totaled(
   window: Window,
   overlap: Overlap = :share,
   baseline: Baseline? = none,
-  max_bytes: Int = lineup.default_max_bytes,
 ) -> Lineup {
-  line_up(readings, anchors, window, overlap, baseline, max_bytes, with_totals: true)
+  line_up(readings, anchors, window, overlap, baseline, with_totals: true)
 }
 
 fn medians(offsets: [Offset]) -> List<F64?> { offsets.map(offset => offset.summary?.median) }
@@ -135,24 +134,4 @@ test "totals that are further apart than a float can hold have a finite summary"
     upper_quartile: half,
     max: 2.0 * half,
   }
-}
-
-test "totals count toward the limit only if they're asked for" {
-  window = days(2, 3)
-  baseline = between(-7, -2)
-  expect totaled(sales(), [10, 20], window, :share, baseline, 1280)
-    == totaled(sales(), [10, 20], window, :share, baseline)
-  expect totaled(sales(), [10, 20], window, :share, baseline, 1279) fails :too_large
-  expect line_up(sales(), [10, 20], window, :share, baseline, 640).used.size == 2
-}
-
-test "with totals, each step counts 96 more bytes, and 16 more for each used anchor" {
-  count = each(0..4)
-  cycle: Cycle? = if each(false, true) { Cycle { length: 1, min_readings: 1 } } else { none }
-  per_anchor = if cycle is none { 32 } else { 64 }
-  baseline = between(-7, -2, cycle: cycle)
-  anchors = List.filled(count, 10) + [99]
-  bytes = 5 * (192 + per_anchor * count)
-  expect totaled(sales(), anchors, days(2, 3), :share, baseline, bytes).used.size == count
-  expect totaled(sales(), anchors, days(2, 3), :share, baseline, bytes - 1) fails :too_large
 }
