@@ -120,3 +120,13 @@ test "a baseline that's empty, passes the anchor or needs no readings is refused
   baseline = Baseline { from, to, min_readings, measure: :difference }
   expect line_up([], [], days(1, 1), :share, baseline) fails :invalid_baseline
 }
+
+test "readings at one time all count, toward a mean and toward min_readings" {
+  given: List<(Int, F64?)> = [(0, 2.0), (0, 2.0), (0, 11.0), (1, 10.0), (1, none), (1, 20.0)]
+  readings = given.map(((at, value)) => Reading { at, value })
+  found = line_up(readings, [1], days(0, 1), :share, between(-1, 0, min_readings: 3))
+  expect found.used[0].baseline == Level { spans: [Span { from: -1, to: 0 }], count: 3, mean: 5.0 }
+  expect rows(found) == ["0: 10"]
+  expect reasons(line_up(readings, [1], days(0, 1), :share, between(-1, 0, min_readings: 4)))
+    == ["0: too little baseline (3 of 4 readings)"]
+}

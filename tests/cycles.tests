@@ -162,3 +162,22 @@ test "only a value that's measured can overflow" {
   stricter = Baseline { ..baseline, cycle: Cycle { length: 2, min_readings: 2 } }
   expect rows(line_up(readings, [3], days(0, 2), :share, stricter)) == ["0: - 2"]
 }
+
+test "a step that a midpoint cut off still shows its place" {
+  baseline = between(-6, 0, cycle: cycle_of(3))
+  found = line_up(numbered(30), [10, 14], days(3, 3), :midpoint, baseline)
+  expect rows(found) == ["0: 1.5 1.5 1.5 4.5 4.5 -", "1: - 0 0 - 3 3"]
+  expect found.used[0].baseline is some(first) and first.places[5] == place(2, 7.5)
+  expect found.used[1].baseline is some(second) and second.places[each(0, 3)] == place(0, none)
+}
+
+// With one reading, 15 places are kept in a list, and 16 in a map.
+test "one reading among many places is found at its own place alone" {
+  after = each(15, 16)
+  readings = [(3, 4.0), (23, 10.0), (24, 7.0)].map(((at, value)) => Reading { at, value })
+  baseline = between(-20, 0, :ratio, cycle: cycle_of(20))
+  found = line_up(readings, [20], days(0, after), :share, baseline)
+  expect found.used[0].values == List<F64?>.filled_by(after, k => if k == 3 { 2.5 } else { none })
+  expect found.used[0].baseline?.places
+    == List.filled_by(after, k => if k == 3 { place(1, 4.0) } else { place(0, none) })
+}

@@ -67,6 +67,13 @@ test "anchors at the same time drop each other" {
     == ["0: overlaps the window of anchor 1", "1: overlaps the window of anchor 0"]
 }
 
+test "a dropped anchor names one at its own time before any other" {
+  found = line_up(numbered(30), [5, 7, 7, 9], days(2, 2), :drop)
+  expect found.used.is_empty()
+  expect found.excluded.map(left_out => left_out.reason)
+    == [:overlaps(1), :overlaps(2), :overlaps(1), :overlaps(2)]
+}
+
 test "an anchor with no readings still makes its neighbor drop" {
   expect line_up(daily([1.0]), [1, 2], days(1, 1), :drop).used.is_empty()
 }

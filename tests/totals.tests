@@ -1,6 +1,6 @@
 // Running totals, which add up each anchor's values from offset 0.
-import lineup { Baseline, Cycle, Lineup, Offset, Overlap, Reading, Summary, Window, line_up }
-import ./helpers { between, counts, daily, days, rows }
+import lineup { Baseline, Cycle, Lineup, Offset, Overlap, Reading, Span, Summary, Window, line_up }
+import ./helpers { between, counts, daily, days, means, numbered, rows }
 
 // A month of 10 a day, with events on days 10 and 20.
 fn sales() -> List<Reading> {
@@ -134,4 +134,13 @@ test "totals that are further apart than a float can hold have a finite summary"
     upper_quartile: half,
     max: 2.0 * half,
   }
+}
+
+test "totals include a step that a midpoint cut in two" {
+  found = totaled(numbered(30), [4, 10], Window { before: 4, after: 6, step: 2 }, :midpoint)
+  expect found.used.map(track => track.span) == [Span { from: -4, to: 3 }, Span { from: -3, to: 6 }]
+  expect rows(found) == ["0: 0.5 2.5 4.5 6 -", "1: 7 8.5 10.5 12.5 14.5"]
+  expect rows(found, :totals) == ["0: - - 4.5 10.5 -", "1: - - 10.5 23 37.5"]
+  expect counts(found, :totals) == [0, 0, 2, 2, 1]
+  expect means(found, :totals) == [none, none, 7.5, 16.75, 37.5]
 }

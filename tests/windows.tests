@@ -1,5 +1,5 @@
 import lineup { Problem, Reading, Window, line_up }
-import ./helpers { counts, daily, days, means, numbered, reasons, rows }
+import ./helpers { between, counts, daily, days, means, numbered, reasons, rows }
 
 test "windows are lined up at zero, in the order that their anchors were given" {
   found = line_up(numbered(30).reversed(), [20, 10], days(2, 3), :share)
@@ -54,6 +54,17 @@ test "a refusal names the first reading in the list that isn't finite" {
   readings = daily([1.0, F64.nan(), none, F64.infinity(), 2.0, 3.0])
   expect line_up(readings, [0], days(0, 1), :share) fails :not_finite(1)
   expect line_up(readings.reversed(), [0], days(0, 1), :share) fails :not_finite(2)
+}
+
+test "refusals come in order: the window, the baseline, the readings and then the size" {
+  readings = daily([1.0, F64.nan()])
+  expect line_up(readings, [0], days(0, 0), :share, between(0, 0), 0) fails :invalid_window
+  expect line_up(readings, [0], days(0, 1), :share, between(0, 0), 0) fails :invalid_baseline
+  expect line_up(readings, [0], days(0, 1), :share, max_bytes: 0) fails :not_finite(1)
+
+  mended = daily([1.0, none])
+  expect line_up(mended, [0], days(0, 1), :share, max_bytes: 0) fails :too_large
+  expect rows(line_up(mended, [0], days(0, 1), :share, max_bytes: 112)) == ["0: 1"]
 }
 
 test "a refusal says what to mend" {

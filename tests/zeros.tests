@@ -1,5 +1,5 @@
 // Baselines whose readings come to nothing, though their floats may leave a little over.
-import lineup { Baseline, Cycle, Measure, Place, Reading, line_up }
+import lineup { Baseline, Cycle, Level, Measure, Overlap, Place, Reading, Span, line_up }
 import ./helpers { between, counts, daily, days, means, reasons, rows }
 
 const net_sales = [-19.99, -5.01, 25.0]
@@ -48,6 +48,18 @@ test "the reason names 0 for a mean that counts as zero, and any other mean as i
   baseline = between(-3, 0, :ratio, min_readings: 3)
   expect reasons(line_up(two_events(first), [3], days(0, 1), :share, baseline))
     == ["0: its baseline of {named} isn't above zero"]
+}
+
+test "only the readings that are left to a baseline decide whether it counts as zero" {
+  readings = daily([1e13, -1e13, 3.0, 3.0, none, 6.0])
+  baseline = between(-5, 0, :ratio)
+  too_little = "0: too little baseline (0 of 1 reading)"
+  expect reasons(line_up(readings, [0, 5], days(0, 2), :share, baseline))
+    == [too_little, "1: its baseline of 0 isn't above zero"]
+
+  found = line_up(readings, [0, 5], days(0, 2), each(Overlap.midpoint, Overlap.drop), baseline)
+  expect reasons(found) == [too_little] and rows(found) == ["1: 2 -"]
+  expect found.used[0].baseline == Level { spans: [Span { from: -3, to: 0 }], count: 2, mean: 3.0 }
 }
 
 const every_other_day = Baseline {
