@@ -3,6 +3,8 @@
 //
 // Times are Ints in any one unit, such as day numbers or seconds. An offset is a time minus its
 // anchor's time.
+//
+// Throughout the package, `anchor` is a position in the list `anchors`, and `at` is a time.
 
 pub module
 

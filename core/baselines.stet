@@ -30,17 +30,13 @@ pub fn Baseline.is_valid(self) -> Bool {
 
 // Works out an anchor's baseline from the samples in the pieces that it may use. It leaves a
 // cycle's places to the caller.
-pub fn level_for(
-  baseline: Baseline,
-  samples: [Sample],
-  anchor: Int,
-  take pieces: List<Span>,
-) -> Level fails Reason {
+pub fn level_for(baseline: Baseline, samples: [Sample], at: Int, take pieces: List<Span>) -> Level
+    fails Reason {
   require baseline.is_valid()
   proved require series.is_in_order(samples) and spans.are_separate(pieces)
   claim if succeeds { result.spans == old pieces }
 
-  earlier = series.values_in(samples, anchor, pieces)
+  earlier = series.values_in(samples, at, pieces)
   if earlier.size < baseline.min_readings {
     fail :too_little_baseline(Shortfall { found: earlier.size, needed: baseline.min_readings })
   }

@@ -60,16 +60,8 @@ spec fn matches(cycle: Cycle, window: Window, k: Int, offset: Int) -> Bool {
 }
 
 // The values of the samples that have the place of the window's step `k`.
-pub spec fn values_for(
-  cycle: Cycle,
-  window: Window,
-  k: Int,
-  samples: [Sample],
-  anchor: Int,
-) -> [F64] {
-  samples
-    .filter(sample => matches(cycle, window, k, sample.at - anchor))
-    .map(sample => sample.value)
+pub spec fn values_for(cycle: Cycle, window: Window, k: Int, samples: [Sample], at: Int) -> [F64] {
+  samples.filter(sample => matches(cycle, window, k, sample.at - at)).map(sample => sample.value)
 }
 
 pub spec fn describes(place: Place, values: [F64]) -> Bool {
@@ -87,33 +79,33 @@ pub fn tallies_for(
   cycle: Cycle,
   window: Window,
   samples: [Sample],
-  anchor: Int,
+  at: Int,
   pieces: [Span],
   reading_count: Size,
 ) -> Tallies {
   require window.is_valid() and cycle.is_valid_for(window)
   proved require series.is_in_order(samples) and spans.are_separate(pieces)
   proved require every piece in pieces { piece.to <= 0 }
-  spec earlier = samples.filter(sample => spans.cover(pieces, sample.at - anchor))
+  spec earlier = samples.filter(sample => spans.cover(pieces, sample.at - at))
   claim every k in 0..window.step_count() {
-    result.reaches(k) and sums_up(result.at(k), values_for(cycle, window, k, earlier, anchor))
+    result.reaches(k) and sums_up(result.at(k), values_for(cycle, window, k, earlier, at))
   }
 
   steps_per_cycle = cycle.length / window.step
   place_count = min(steps_per_cycle, window.step_count())
   by_place: ByPlace = if place_count / max_listed_per_reading <= reading_count {
-    :listed(list_tallies(samples, anchor, pieces, window, steps_per_cycle))
+    :listed(list_tallies(samples, at, pieces, window, steps_per_cycle))
   } else {
-    :keyed(key_tallies(samples, anchor, pieces, window, steps_per_cycle))
+    :keyed(key_tallies(samples, at, pieces, window, steps_per_cycle))
   }
 
   prove every k in 0..window.step_count() {
     identical(
-      values_at(k % steps_per_cycle, earlier, anchor, window, steps_per_cycle),
-      values_for(cycle, window, k, earlier, anchor),
+      values_at(k % steps_per_cycle, earlier, at, window, steps_per_cycle),
+      values_for(cycle, window, k, earlier, at),
     )
   } by {
-    groups_match(cycle, window, earlier, anchor, k)
+    groups_match(cycle, window, earlier, at, k)
   }
 
   Tallies { steps_per_cycle, by_place }
@@ -121,7 +113,7 @@ pub fn tallies_for(
 
 fn key_tallies(
   samples: [Sample],
-  anchor: Int,
+  at: Int,
   pieces: [Span],
   window: Window,
   steps_per_cycle: Int,
@@ -129,29 +121,29 @@ fn key_tallies(
   proved require window.is_valid() and steps_per_cycle > 0
   proved require series.is_in_order(samples) and spans.are_separate(pieces)
   proved require every piece in pieces { piece.to <= 0 }
-  spec covered = samples.filter(sample => spans.cover(pieces, sample.at - anchor))
+  spec covered = samples.filter(sample => spans.cover(pieces, sample.at - at))
   claim every place: Int {
-    values = values_at(place, covered, anchor, window, steps_per_cycle)
+    values = values_at(place, covered, at, window, steps_per_cycle)
     if result.get(place) is some(tally) { sums_up(tally, values) } else { values.is_empty() }
   }
 
   var groups = Map<Int, List<F64>>()
   for done, piece in pieces {
-    spec before = samples.filter(sample => spans.cover(pieces[..done], sample.at - anchor))
+    spec before = samples.filter(sample => spans.cover(pieces[..done], sample.at - at))
 
-    invariant are_groups(groups, before, anchor, window, steps_per_cycle)
+    invariant are_groups(groups, before, at, window, steps_per_cycle)
 
-    proof series.next_piece_follows(samples, anchor, pieces, done)
-    in_piece = series.around(samples, anchor, piece)
+    proof series.next_piece_follows(samples, at, pieces, done)
+    in_piece = series.around(samples, at, piece)
     for k, sample in in_piece {
-      invariant are_groups(groups, before + in_piece[..k], anchor, window, steps_per_cycle)
+      invariant are_groups(groups, before + in_piece[..k], at, window, steps_per_cycle)
 
-      place = place_at(sample.at - anchor, window, steps_per_cycle)
+      place = place_at(sample.at - at, window, steps_per_cycle)
       groups.get_or_insert(place, []).push(sample.value)
     }
   }
 
-  prove are_groups(groups, covered, anchor, window, steps_per_cycle)
+  prove are_groups(groups, covered, at, window, steps_per_cycle)
   Map.of(groups.keys(), place => (place, tally_of(groups[place])))
 }
 
@@ -164,7 +156,7 @@ fn place_at(offset: Int, window: Window, steps_per_cycle: Int) -> Int {
 
 fn list_tallies(
   samples: [Sample],
-  anchor: Int,
+  at: Int,
   pieces: [Span],
   window: Window,
   steps_per_cycle: Int,
@@ -172,10 +164,10 @@ fn list_tallies(
   proved require window.is_valid() and steps_per_cycle > 0
   proved require series.is_in_order(samples) and spans.are_separate(pieces)
   proved require every piece in pieces { piece.to <= 0 }
-  spec earlier = samples.filter(sample => spans.cover(pieces, sample.at - anchor))
+  spec earlier = samples.filter(sample => spans.cover(pieces, sample.at - at))
   claim result.size == min(steps_per_cycle, window.step_count())
   claim every place, tally in result {
-    sums_up(tally, values_at(place, earlier, anchor, window, steps_per_cycle))
+    sums_up(tally, values_at(place, earlier, at, window, steps_per_cycle))
   }
 
   // Only the places that the window reaches get a group, so a long cycle costs no more than a short
@@ -189,22 +181,16 @@ fn list_tallies(
         group,
         values_at(
           place,
-          samples.filter(sample => spans.cover(pieces[..done], sample.at - anchor)),
-          anchor,
+          samples.filter(sample => spans.cover(pieces[..done], sample.at - at)),
+          at,
           window,
           steps_per_cycle,
         ),
       )
     }
 
-    proof series.next_piece_follows(samples, anchor, pieces, done)
-    add_by_place(
-      edit groups,
-      series.around(samples, anchor, piece),
-      anchor,
-      window,
-      steps_per_cycle,
-    )
+    proof series.next_piece_follows(samples, at, pieces, done)
+    add_by_place(edit groups, series.around(samples, at, piece), at, window, steps_per_cycle)
   }
 
   groups.map(values => tally_of(values))
@@ -224,18 +210,15 @@ fn tally_of(values: [F64]) -> Tally {
 fn add_by_place(
   edit groups: [List<F64>],
   samples: [Sample],
-  anchor: Int,
+  at: Int,
   window: Window,
   steps_per_cycle: Int,
 ) {
   proved require window.is_valid() and steps_per_cycle > 0 and series.is_in_order(samples)
-  proved require every sample in samples { Int.min_value() <= sample.at - anchor < 0 }
+  proved require every sample in samples { Int.min_value() <= sample.at - at < 0 }
   claim groups.size == (old groups).size
   claim every place, group in groups {
-    identical(
-      group,
-      (old groups)[place] + values_at(place, samples, anchor, window, steps_per_cycle),
-    )
+    identical(group, (old groups)[place] + values_at(place, samples, at, window, steps_per_cycle))
   }
 
   // These describe the latest sample's step.
@@ -243,16 +226,16 @@ fn add_by_place(
   for k, sample in samples {
     invariant k == 0
       or (step_end <= 0
-        and step_end == ((samples[k - 1].at - anchor).floor_div(window.step) + 1) * window.step
-        and place == place_of(samples[k - 1].at - anchor, window, steps_per_cycle))
+        and step_end == ((samples[k - 1].at - at).floor_div(window.step) + 1) * window.step
+        and place == place_of(samples[k - 1].at - at, window, steps_per_cycle))
     invariant every other, group in groups {
       identical(
         group,
-        (old groups)[other] + values_at(other, samples[..k], anchor, window, steps_per_cycle),
+        (old groups)[other] + values_at(other, samples[..k], at, window, steps_per_cycle),
       )
     }
 
-    offset = sample.at - anchor
+    offset = sample.at - at
     if k == 0 or offset >= step_end + window.step {
       step_end = (offset.floor_div(window.step) + 1) * window.step
       place = place_at(offset, window, steps_per_cycle)

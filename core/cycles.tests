@@ -9,11 +9,11 @@ fn places_of(
   cycle: Cycle,
   window: Window,
   samples: [Sample],
-  anchor: Int,
+  at: Int,
   pieces: [Span],
 ) -> List<Place> {
-  count = series.values_in(samples, anchor, pieces).size
-  tallies = tallies_for(cycle, window, samples, anchor, pieces, count)
+  count = series.values_in(samples, at, pieces).size
+  tallies = tallies_for(cycle, window, samples, at, pieces, count)
   List.filled_by(window.step_count(), k => tallies.at(k).place)
 }
 

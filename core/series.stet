@@ -24,24 +24,24 @@ pub fn samples_of(readings: [Reading]) -> List<Sample> {
   samples
 }
 
-// Returns the samples whose offset from the anchor is in the span.
-pub fn around(samples: [Sample], anchor: Int, span: Span) -> [Sample] {
+// Returns the samples whose offset from the anchor at `at` is in the span.
+pub fn around(samples: [Sample], at: Int, span: Span) -> [Sample] {
   proved require is_in_order(samples)
   claim is_in_order(result)
-  claim identical(result, samples.filter(sample => span.covers(sample.at - anchor)))
+  claim identical(result, samples.filter(sample => span.covers(sample.at - at)))
 
   // The span may reach past the first or the last Int.
-  start = samples.partition_point(sample => sample.at < i128(anchor) + span.from)
-  end = samples.partition_point(sample => sample.at < i128(anchor) + span.to)
+  start = samples.partition_point(sample => sample.at < i128(at) + span.from)
+  end = samples.partition_point(sample => sample.at < i128(at) + span.to)
   samples[start..end]
 }
 
-// Returns the values of the samples whose offset from the anchor is in one of the pieces.
-pub fn values_in(samples: [Sample], anchor: Int, pieces: [Span]) -> List<F64> {
+// Returns the values of the samples whose offset from the anchor at `at` is in one of the pieces.
+pub fn values_in(samples: [Sample], at: Int, pieces: [Span]) -> List<F64> {
   proved require is_in_order(samples) and spans.are_separate(pieces)
   claim identical(
     result,
-    samples.filter(sample => spans.cover(pieces, sample.at - anchor)).map(sample => sample.value),
+    samples.filter(sample => spans.cover(pieces, sample.at - at)).map(sample => sample.value),
   )
 
   var values = List<F64>()
@@ -49,12 +49,12 @@ pub fn values_in(samples: [Sample], anchor: Int, pieces: [Span]) -> List<F64> {
     invariant identical(
       values,
       samples
-        .filter(sample => spans.cover(pieces[..k], sample.at - anchor))
+        .filter(sample => spans.cover(pieces[..k], sample.at - at))
         .map(sample => sample.value),
     )
 
-    proof next_piece_follows(samples, anchor, pieces, k)
-    more = around(samples, anchor, piece).map(sample => sample.value)
+    proof next_piece_follows(samples, at, pieces, k)
+    more = around(samples, at, piece).map(sample => sample.value)
 
     // The first piece is moved in. Copying it would make long shared baselines 40% slower.
     if values.is_empty() { values = more } else { values.append(more) }
@@ -64,7 +64,7 @@ pub fn values_in(samples: [Sample], anchor: Int, pieces: [Span]) -> List<F64> {
 }
 
 // Returns the mean of the samples' values, or none if there are no samples.
-pub fn level(samples: [Sample]) -> F64? { statistics.mean(samples.map(sample => sample.value)) }
+pub fn mean(samples: [Sample]) -> F64? { statistics.mean(samples.map(sample => sample.value)) }
 
 pub spec fn is_in_order(samples: [Sample]) -> Bool {
   every j in 0..samples.size {
@@ -83,18 +83,18 @@ pub spec fn stands_for(samples: [Sample], readings: [Reading]) -> Bool {
 }
 
 // The samples in a piece all come after those in the pieces before it.
-pub proof fn next_piece_follows(samples: [Sample], anchor: Int, pieces: [Span], k: Int) {
+pub proof fn next_piece_follows(samples: [Sample], at: Int, pieces: [Span], k: Int) {
   require is_in_order(samples) and spans.are_separate(pieces) and 0 <= k < pieces.size
   claim identical(
-    samples.filter(sample => spans.cover(pieces[..k + 1], sample.at - anchor)),
-    samples.filter(sample => spans.cover(pieces[..k], sample.at - anchor))
-      + samples.filter(sample => pieces[k].covers(sample.at - anchor)),
+    samples.filter(sample => spans.cover(pieces[..k + 1], sample.at - at)),
+    samples.filter(sample => spans.cover(pieces[..k], sample.at - at))
+      + samples.filter(sample => pieces[k].covers(sample.at - at)),
   )
 
   last = samples.last() else return
   rest = samples[..samples.size - 1]
-  next_piece_follows(rest, anchor, pieces, k)
-  if spans.cover(pieces[..k], last.at - anchor) {
-    filter_none(rest, sample => pieces[k].covers(sample.at - anchor))
+  next_piece_follows(rest, at, pieces, k)
+  if spans.cover(pieces[..k], last.at - at) {
+    filter_none(rest, sample => pieces[k].covers(sample.at - at))
   }
 }

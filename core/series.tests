@@ -17,10 +17,10 @@ test "a span has its first offset and not its last" {
   expect around(samples, 10, Span { from: -2, to: 2 }).map(sample => sample.at) == [8, 8, 10, 11]
 }
 
-test "searching agrees with looking at every sample" (times: List<Int>, anchor: Int, span: Span) {
+test "searching agrees with looking at every sample" (times: List<Int>, at: Int, span: Span) {
   samples = at_times(times)
-  expect around(samples, anchor, span)
-    == samples.filter(sample => span.from <= i128(sample.at) - anchor < span.to)
+  expect around(samples, at, span)
+    == samples.filter(sample => span.from <= i128(sample.at) - at < span.to)
 }
 
 test "the values in several pieces are listed once each, and those between them aren't" {
@@ -30,7 +30,7 @@ test "the values in several pieces are listed once each, and those between them 
   expect values_in(samples, 10, []).is_empty()
 }
 
-test "no samples have no level" {
-  expect level([]) is none
-  expect level([Sample { at: 1, value: 2.0 }, Sample { at: 1, value: 5.0 }]) == 3.5
+test "no samples have no mean" {
+  expect mean([]) is none
+  expect mean([Sample { at: 1, value: 2.0 }, Sample { at: 1, value: 5.0 }]) == 3.5
 }

@@ -8,17 +8,17 @@ import ./statistics
 pub data StepValue { step: Int, value: F64 }
 
 // Returns the mean of each step that has any of the samples, which are all in the window.
-pub fn means_of(samples: [Sample], anchor: Int, window: Window) -> List<StepValue> {
+pub fn means_of(samples: [Sample], at: Int, window: Window) -> List<StepValue> {
   require window.is_valid()
   proved require series.is_in_order(samples)
-  proved require every sample in samples { window.reaches(sample.at - anchor) }
+  proved require every sample in samples { window.reaches(sample.at - at) }
   claim every one in result {
     0 <= one.step < window.step_count()
-      and identical(mean_at(one.step, samples, anchor, window), one.value)
+      and identical(mean_at(one.step, samples, at, window), one.value)
   }
 
   claim every sample in samples {
-    any one in result { holds(one.step, sample.at - anchor, window) }
+    any one in result { holds(one.step, sample.at - at, window) }
   }
 
   var means = List<StepValue>(), done = 0
@@ -27,29 +27,29 @@ pub fn means_of(samples: [Sample], anchor: Int, window: Window) -> List<StepValu
     invariant 0 <= done <= samples.size
     invariant every one in means {
       0 <= one.step < window.step_count()
-        and identical(mean_at(one.step, samples, anchor, window), one.value)
+        and identical(mean_at(one.step, samples, at, window), one.value)
     }
 
     invariant every k in 0..done {
-      any one in means { holds(one.step, samples[k].at - anchor, window) }
+      any one in means { holds(one.step, samples[k].at - at, window) }
     }
 
     invariant done == 0
       or done == samples.size
-      or step_of(samples[done - 1].at - anchor, window) < step_of(samples[done].at - anchor, window)
+      or step_of(samples[done - 1].at - at, window) < step_of(samples[done].at - at, window)
 
     rest = samples[done..]
-    step = (rest[0].at - anchor + window.before) / window.step
+    step = (rest[0].at - at + window.before) / window.step
     end = (step + 1) * window.step - window.before
-    in_step = rest[..rest.partition_point(sample => sample.at - anchor < end)]
-    prove 0 <= step < window.step_count() and holds(step, rest[0].at - anchor, window)
+    in_step = rest[..rest.partition_point(sample => sample.at - at < end)]
+    prove 0 <= step < window.step_count() and holds(step, rest[0].at - at, window)
     prove in_step.size > 0
     prove every k, sample in samples {
-      holds(step, sample.at - anchor, window) == (done <= k < done + in_step.size)
+      holds(step, sample.at - at, window) == (done <= k < done + in_step.size)
     }
 
-    prove identical(in_step, samples.filter(sample => holds(step, sample.at - anchor, window)))
-    value = series.level(in_step) else panic("a step has the sample that it was found from")
+    prove identical(in_step, samples.filter(sample => holds(step, sample.at - at, window)))
+    value = series.mean(in_step) else panic("a step has the sample that it was found from")
     means.push(StepValue { step, value })
     done += in_step.size
   }
@@ -77,8 +77,8 @@ spec fn step_of(offset: Int, window: Window) -> Int {
   if window.step <= 0 { 0 } else { (offset + window.before) / window.step }
 }
 
-pub spec fn mean_at(step: Int, samples: [Sample], anchor: Int, window: Window) -> F64? {
-  in_step = samples.filter(sample => holds(step, sample.at - anchor, window))
+pub spec fn mean_at(step: Int, samples: [Sample], at: Int, window: Window) -> F64? {
+  in_step = samples.filter(sample => holds(step, sample.at - at, window))
   statistics.mean(in_step.map(sample => sample.value))
 }
 

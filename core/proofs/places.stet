@@ -11,40 +11,40 @@ spec fn place_of(offset: Int, window: Window, steps_per_cycle: Int) -> Int {
 spec fn values_at(
   place: Int,
   samples: [Sample],
-  anchor: Int,
+  at: Int,
   window: Window,
   steps_per_cycle: Int,
 ) -> [F64] {
   samples
-    .filter(sample => place_of(sample.at - anchor, window, steps_per_cycle) == place)
+    .filter(sample => place_of(sample.at - at, window, steps_per_cycle) == place)
     .map(sample => sample.value)
 }
 
 spec fn are_groups(
   groups: Map<Int, List<F64>>,
   samples: [Sample],
-  anchor: Int,
+  at: Int,
   window: Window,
   steps_per_cycle: Int,
 ) -> Bool {
   every place: Int {
-    values = values_at(place, samples, anchor, window, steps_per_cycle)
+    values = values_at(place, samples, at, window, steps_per_cycle)
     if groups.get(place) is some(group) { identical(group, values) } else { values.is_empty() }
   }
 }
 
-proof fn groups_match(cycle: Cycle, window: Window, samples: [Sample], anchor: Int, k: Int) {
+proof fn groups_match(cycle: Cycle, window: Window, samples: [Sample], at: Int, k: Int) {
   require window.is_valid() and cycle.is_valid_for(window) and k >= 0
 
   spec steps_per_cycle = cycle.length / window.step
   claim identical(
-    values_at(k % steps_per_cycle, samples, anchor, window, steps_per_cycle),
-    values_for(cycle, window, k, samples, anchor),
+    values_at(k % steps_per_cycle, samples, at, window, steps_per_cycle),
+    values_for(cycle, window, k, samples, at),
   )
 
   last = samples.last() else return
-  groups_match(cycle, window, samples[..samples.size - 1], anchor, k)
-  matches_by_number(cycle, window, k, last.at - anchor)
+  groups_match(cycle, window, samples[..samples.size - 1], at, k)
+  matches_by_number(cycle, window, k, last.at - at)
 }
 
 proof fn matches_by_number(cycle: Cycle, window: Window, k: Int, offset: Int) {
