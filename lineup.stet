@@ -151,10 +151,12 @@ pub fn line_up(
   }
 
   // An offset counts exactly the anchors that have a value there, and has no summary without one.
-  claim if succeeds { counts_contributors(result.offsets, result.used) }
+  claim if succeeds { counts_contributors(result.offsets, value_rows(result.used)) }
 
   // A summary is made from each of those values once, and from nothing else.
-  claim if succeeds { summarizes_contributors(result.offsets, result.used) }
+  claim if succeeds {
+    summarizes_contributors(result.offsets, value_rows(result.used))
+  }
 
   // The offsets are the window's steps.
   claim if succeeds { are_steps(result.offsets, window) }
@@ -245,22 +247,22 @@ pub fn line_up(
   // before that, or if either of those is missing, or if their sum overflows.
   claim if succeeds and with_totals {
     every track in result.used {
-      totals.add_up(track.totals, track.values, window.before / window.step)
+      totals.add_up(track.totals, track.values, spans.anchor_step(window))
     }
   }
 
   // No total is infinite or NaN, or passes over a missing value as if it were zero.
   claim if succeeds {
     every track in result.used {
-      totals.skip_nothing(track.totals, track.values, window.before / window.step)
+      totals.skip_nothing(track.totals, track.values, spans.anchor_step(window))
     }
   }
 
   // Each step counts exactly the anchors that have a total there, and summarizes just those totals.
   claim if succeeds and with_totals {
     are_steps(result.totals, window)
-      and counts_totals(result.totals, result.used)
-      and summarizes_totals(result.totals, result.used)
+      and counts_contributors(result.totals, total_rows(result.used))
+      and summarizes_contributors(result.totals, total_rows(result.used))
   }
 
   // Totals aside, each anchor comes out as it does from `cut_track`, which knows nothing of them.
@@ -303,7 +305,7 @@ pub fn line_up(
     }
 
     if with_totals {
-      track.totals = totals.running(track.values, window.before / window.step)
+      track.totals = totals.running(track.values, spans.anchor_step(window))
     }
 
     used.push(track)
@@ -319,8 +321,12 @@ pub fn line_up(
   proof all_are_apart(call, events, used)
 
   Lineup {
-    offsets: summarize_offsets(used, window),
-    totals: if with_totals { summarize_totals(used, window) } else { [] },
+    offsets: summarize_rows(used.map(track => track.values[..]), window),
+    totals: if with_totals {
+      summarize_rows(used.map(track => track.totals[..]), window)
+    } else {
+      []
+    },
     used,
     excluded,
   }
@@ -463,26 +469,19 @@ fn cut_track(
   track
 }
 
-fn summarize_offsets(tracks: [Track], window: Window) -> List<Offset> {
+// Counts and summarizes each step. A row has one used anchor's values, or else its totals.
+fn summarize_rows(rows: [[F64?]], window: Window) -> List<Offset> {
   proved require window.is_valid()
-  proved require every track in tracks { track.values.size == window.step_count() }
-  claim are_steps(result, window) and counts_contributors(result, tracks)
-  claim summarizes_contributors(result, tracks)
+  proved require every row in rows { row.size == window.step_count() }
+  claim are_steps(result, window) and counts_contributors(result, rows)
+  claim summarizes_contributors(result, rows)
 
-  steps = window.steps()
-  List.filled_by(steps.size, k => offset_for(steps[k], tracks.filter_map(track => track.values[k])))
-}
-
-fn summarize_totals(tracks: [Track], window: Window) -> List<Offset> {
-  proved require window.is_valid()
-  proved require every track in tracks { track.totals.size == window.step_count() }
-  claim are_steps(result, window) and counts_totals(result, tracks)
-  claim summarizes_totals(result, tracks)
-
-  steps = window.steps()
-  List.filled_by(steps.size, k => offset_for(steps[k], tracks.filter_map(track => track.totals[k])))
-}
-
-fn offset_for(step: Span, values: [F64]) -> Offset {
-  Offset { offset: step.from, count: values.size, summary: statistics.summarize(values) }
+  List.filled_by(window.step_count(), k => {
+    column = rows.filter_map(row => row[k])
+    Offset {
+      offset: spans.start_of(window, k),
+      count: column.size,
+      summary: statistics.summarize(column),
+    }
+  })
 }

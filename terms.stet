@@ -25,35 +25,20 @@ spec fn keeps_order(used: [Track], excluded: [Exclusion]) -> Bool {
     and every k in 1..excluded.size { excluded[k - 1].anchor < excluded[k].anchor }
 }
 
-spec fn counts_contributors(offsets: [Offset], tracks: [Track]) -> Bool {
-  (every track in tracks { track.values.size == offsets.size }) and every k, offset in offsets {
-    offset.count == tracks.count(track => track.values.get(k) is some(value) and value is not none)
+spec fn value_rows(tracks: [Track]) -> [[F64?]] { tracks.map(track => track.values[..]) }
+
+spec fn total_rows(tracks: [Track]) -> [[F64?]] { tracks.map(track => track.totals[..]) }
+
+spec fn counts_contributors(offsets: [Offset], rows: [[F64?]]) -> Bool {
+  (every row in rows { row.size == offsets.size }) and every k, offset in offsets {
+    offset.count == rows.count(row => row.get(k) is some(value) and value is not none)
       and (offset.summary is none) == (offset.count == 0)
   }
 }
 
-spec fn summarizes_contributors(offsets: [Offset], tracks: [Track]) -> Bool {
+spec fn summarizes_contributors(offsets: [Offset], rows: [[F64?]]) -> Bool {
   every k, offset in offsets {
-    identical(
-      offset.summary,
-      statistics.summarize(tracks.filter_map(track => try track.values.get(k))),
-    )
-  }
-}
-
-spec fn counts_totals(offsets: [Offset], tracks: [Track]) -> Bool {
-  every k, offset in offsets {
-    offset.count == tracks.count(track => track.totals.get(k) is some(total) and total is not none)
-      and (offset.summary is none) == (offset.count == 0)
-  }
-}
-
-spec fn summarizes_totals(offsets: [Offset], tracks: [Track]) -> Bool {
-  every k, offset in offsets {
-    identical(
-      offset.summary,
-      statistics.summarize(tracks.filter_map(track => try track.totals.get(k))),
-    )
+    identical(offset.summary, statistics.summarize(rows.filter_map(row => try row.get(k))))
   }
 }
 

@@ -151,7 +151,7 @@ fn place_at(offset: Int, window: Window, steps_per_cycle: Int) -> Int {
   proved require window.is_valid() and steps_per_cycle > 0 and offset < 0
   claim result == place_of(offset, window, steps_per_cycle)
 
-  (offset.floor_div(window.step) + window.before / window.step).floor_mod(steps_per_cycle)
+  (offset.floor_div(window.step) + spans.anchor_step(window)).floor_mod(steps_per_cycle)
 }
 
 fn list_tallies(

@@ -63,7 +63,8 @@ pub fn Window.step_count(self) -> Int {
   (@before + @after) / @step
 }
 
-// Returns the window's steps, earliest first.
+// Returns the window's steps, earliest first. It's here for the package's callers. `line_up` needs
+// only their starts.
 pub fn Window.steps(self) -> List<Span> {
   require @is_valid()
   claim result.size == @step_count()
@@ -71,8 +72,18 @@ pub fn Window.steps(self) -> List<Span> {
     span.from == k * @step - @before and span.to == span.from + @step
   }
 
-  List.filled_by(@step_count(), k => {
-    from = k * @step - @before
-    Span { from, to: from + @step }
-  })
+  List.filled_by(@step_count(), k => Span { from: start_of(self, k), to: start_of(self, k + 1) })
+}
+
+// Returns the offset at which step `k` starts. Steps are numbered from the window's first.
+pub fn start_of(window: Window, k: Int) -> Int { k * window.step - window.before }
+
+// Returns the number of the step that starts at the anchor, which is offset 0.
+pub fn anchor_step(window: Window) -> Size {
+  require window.is_valid()
+
+  // The claims on totals use this, so it mustn't quietly move where they start.
+  claim result * window.step == window.before
+
+  window.before / window.step
 }

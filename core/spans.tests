@@ -27,3 +27,8 @@ test "spans that don't meet have nothing in common" {
   expect Span { from: -5, to: 2 }.within(Span { from: 0, to: 9 }) == Span { from: 0, to: 2 }
   expect Span { from: -5, to: -2 }.within(Span { from: 0, to: 9 }) == Span { from: 0, to: 0 }
 }
+
+test "the anchor's step starts at offset 0, even if the window ends there" {
+  window = Window { before: 14, after: each(0, 7), step: 7 }
+  expect anchor_step(window) == 2 and start_of(window, 2) == 0
+}

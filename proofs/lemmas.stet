@@ -292,25 +292,14 @@ proof fn cuts_agree(call: Call, plain: Lineup, totaled: Lineup) {
 proof fn offsets_agree(window: Window, plain: Lineup, totaled: Lineup) {
   require identical(plain.used, totaled.used.map(track => without_totals(track)))
   require are_steps(plain.offsets, window) and are_steps(totaled.offsets, window)
-  require counts_contributors(plain.offsets, plain.used)
-    and counts_contributors(totaled.offsets, totaled.used)
-  require summarizes_contributors(plain.offsets, plain.used)
-    and summarizes_contributors(totaled.offsets, totaled.used)
+  require counts_contributors(plain.offsets, value_rows(plain.used))
+    and counts_contributors(totaled.offsets, value_rows(totaled.used))
+  require summarizes_contributors(plain.offsets, value_rows(plain.used))
+    and summarizes_contributors(totaled.offsets, value_rows(totaled.used))
   claim identical(plain.offsets, totaled.offsets)
 
-  prove every k, offset in plain.offsets { identical(offset, totaled.offsets[k]) } by {
-    columns_agree(totaled.used, k)
-  }
-}
-
-proof fn columns_agree(tracks: [Track], k: Int) {
-  spec plain = tracks.map(track => without_totals(track))
-  claim identical(
-    plain.filter_map(track => try track.values.get(k)),
-    tracks.filter_map(track => try track.values.get(k)),
-  )
-  claim plain.count(track => track.values.get(k) is some(value) and value is not none)
-    == tracks.count(track => track.values.get(k) is some(value) and value is not none)
+  prove identical(value_rows(plain.used), value_rows(totaled.used))
+  prove every k, offset in plain.offsets { identical(offset, totaled.offsets[k]) }
 }
 
 proof fn all_are_apart(call: Call, events: [Event], used: [Track]) {

@@ -4,8 +4,8 @@ part of cycles
 
 // The number of an offset's place, counting from the window's first step.
 spec fn place_of(offset: Int, window: Window, steps_per_cycle: Int) -> Int {
-  if window.step <= 0 or steps_per_cycle <= 0 { return 0 }
-  (offset.floor_div(window.step) + window.before / window.step).floor_mod(steps_per_cycle)
+  if not window.is_valid() or steps_per_cycle <= 0 { return 0 }
+  (offset.floor_div(window.step) + spans.anchor_step(window)).floor_mod(steps_per_cycle)
 }
 
 spec fn values_at(
@@ -54,7 +54,7 @@ proof fn matches_by_number(cycle: Cycle, window: Window, k: Int, offset: Int) {
   claim matches(cycle, window, k, offset)
     == (place_of(offset, window, steps_per_cycle) == k % steps_per_cycle)
 
-  index = offset.floor_div(window.step) + window.before / window.step
+  index = offset.floor_div(window.step) + spans.anchor_step(window)
   scaled_multiple(k - index, steps_per_cycle, window.step)
 }
 
