@@ -10,7 +10,7 @@ pub module
 
 import ./core/baselines
 import ./core/collisions
-import ./core/cycles { Tallies }
+import ./core/cycles { Profile }
 import ./core/reasons
 import ./core/series { Sample }
 import ./core/spans
@@ -450,12 +450,12 @@ fn cut_track(
   prove identical(statistics.mean(call.baseline_values(event.at)), level.mean)
   prove call.is_clear_before(5, anchor)
   if wanted.cycle is some(cycle) {
-    tallies = cycles.tallies_for(cycle, window, samples, event.at, level.spans, level.count)
-    proof places_agree(call, event.at, level.spans, tallies)
-    proof reasons_by_place(call, anchor, means, wanted.measure, cycle, tallies)
-    by_place = baselines.measure_by_place(means, wanted.measure, cycle, tallies)
-    proof values_by_place(call, event.at, means, wanted.measure, cycle, tallies, by_place)
-    places = List.filled_by(window.step_count(), k => tallies.at(k).place)
+    profile = cycles.profile_for(cycle, window, samples, event.at, level.spans, level.count)
+    proof places_agree(call, event.at, level.spans, profile)
+    proof reasons_by_place(call, anchor, means, wanted.measure, cycle, profile)
+    by_place = baselines.measure_by_place(means, wanted.measure, cycle, profile)
+    proof values_by_place(call, event.at, means, wanted.measure, cycle, profile, by_place)
+    places = profile.places()
     values = steps.spread(by_place, window)
     cyclic = Track { anchor, span, baseline: Level { ..level, places }, values }
     proof spread_is_right(call, cyclic, by_place)

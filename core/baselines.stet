@@ -1,5 +1,5 @@
 // Measures a window against the level of its anchor's earlier readings.
-import ./cycles { Cycle, Place, Tallies, Tally }
+import ./cycles { Cycle, Place, Profile, Yardstick }
 import ./reasons { Reason, Shortfall }
 import ./series { Sample }
 import ./spans { Span }
@@ -67,23 +67,25 @@ pub fn measure_by_place(
   values: [StepValue],
   measure: Measure,
   cycle: Cycle,
-  tallies: Tallies,
+  profile: Profile,
 ) -> List<StepValue> fails Reason {
-  proved require every one in values { tallies.reaches(one.step) }
   claim (fails :no_matching_baseline) == every one in values {
-    measure_at(one.value, measure, cycle, tallies.at(one.step)) is none
+    measure_at(one.value, measure, cycle, profile.yardstick(one.step)) is none
   }
 
   claim (fails :overflow) == any one in values {
-    measure_at(one.value, measure, cycle, tallies.at(one.step)) is some(number)
+    measure_at(one.value, measure, cycle, profile.yardstick(one.step)) is some(number)
       and not number.is_finite()
   }
 
   claim if fails reason { reason is :no_matching_baseline | :overflow }
-  claim if succeeds { is_by_place(result, values, measure, cycle, tallies) }
+  claim if succeeds { is_by_place(result, values, measure, cycle, profile) }
 
   measured = values.filter_map(one => {
-    StepValue { ..one, value: try measure_at(one.value, measure, cycle, tallies.at(one.step)) }
+    StepValue {
+      ..one,
+      value: try measure_at(one.value, measure, cycle, profile.yardstick(one.step)),
+    }
   })
 
   if measured.is_empty() { fail :no_matching_baseline }
@@ -97,26 +99,25 @@ pub spec fn is_by_place(
   values: [StepValue],
   measure: Measure,
   cycle: Cycle,
-  tallies: Tallies,
+  profile: Profile,
 ) -> Bool {
-  (every one in values { tallies.reaches(one.step) })
-    and (every out in measured {
-      any one in values {
-        one.step == out.step
-          and identical(measure_at(one.value, measure, cycle, tallies.at(one.step)), out.value)
-      }
-    })
+  (every out in measured {
+    any one in values {
+      one.step == out.step
+        and identical(measure_at(one.value, measure, cycle, profile.yardstick(one.step)), out.value)
+    }
+  })
     and every one in values {
-      measure_at(one.value, measure, cycle, tallies.at(one.step)) is none
+      measure_at(one.value, measure, cycle, profile.yardstick(one.step)) is none
         or any out in measured { out.step == one.step }
     }
 }
 
 // Returns none if the value's place can't be used.
-pub fn measure_at(value: F64, measure: Measure, cycle: Cycle, tally: Tally) -> F64? {
-  mean = try tally.place.mean
-  if tally.place.count < cycle.min_readings { return none }
-  if divides(measure) and (tally.is_zero or mean <= 0.0) { return none }
+pub fn measure_at(value: F64, measure: Measure, cycle: Cycle, yardstick: Yardstick) -> F64? {
+  mean = try yardstick.place.mean
+  if yardstick.place.count < cycle.min_readings { return none }
+  if divides(measure) and (yardstick.is_zero or mean <= 0.0) { return none }
   measure_one(value, measure, mean)
 }
 

@@ -13,8 +13,7 @@ fn places_of(
   pieces: [Span],
 ) -> List<Place> {
   count = series.values_in(samples, at, pieces).size
-  tallies = tallies_for(cycle, window, samples, at, pieces, count)
-  List.filled_by(window.step_count(), k => tallies.at(k).place)
+  profile_for(cycle, window, samples, at, pieces, count).places()
 }
 
 test "a cycle is a whole number of steps, and a place needs a reading" {

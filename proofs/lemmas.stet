@@ -140,7 +140,7 @@ proof fn reasons_for_whole(
   }))
 }
 
-proof fn places_agree(call: Call, at: Int, pieces: [Span], tallies: Tallies) {
+proof fn places_agree(call: Call, at: Int, pieces: [Span], profile: Profile) {
   require call.window.is_valid()
   require every offset: Int {
     spans.cover(pieces, offset) == call.looks_back_to(at, offset)
@@ -149,18 +149,17 @@ proof fn places_agree(call: Call, at: Int, pieces: [Span], tallies: Tallies) {
   spec earlier = call.samples.filter(sample => spans.cover(pieces, sample.at - at))
 
   require call.baseline?.cycle is some(cycle) and every k in 0..call.window.step_count() {
-    tallies.reaches(k)
-      and cycles.sums_up(tallies.at(k), cycles.values_for(cycle, call.window, k, earlier, at))
+    cycles.sums_up(profile.yardstick(k), cycles.values_for(cycle, call.window, k, earlier, at))
   }
 
-  claim call.lists_tallies(at, tallies)
+  claim call.has_profile(at, profile)
 
   prove identical(earlier, call.samples.filter(sample => call.looks_back_to(at, sample.at - at)))
 }
 
-spec fn Call.lists_tallies(self, at: Int, tallies: Tallies) -> Bool {
+spec fn Call.has_profile(self, at: Int, profile: Profile) -> Bool {
   @window.is_valid() and every k in 0..@window.step_count() {
-    tallies.reaches(k) and cycles.sums_up(tallies.at(k), @place_values(at, k))
+    cycles.sums_up(profile.yardstick(k), @place_values(at, k))
   }
 }
 
@@ -172,14 +171,14 @@ spec fn Call.is_measuring(
   means: [StepValue],
   measure: Measure,
   cycle: Cycle,
-  tallies: Tallies,
+  profile: Profile,
 ) -> Bool {
   @baseline is some(asked)
     and asked.measure == measure
     and asked.cycle == cycle
     and cycle.min_readings >= 1
     and @lists_means(at, means)
-    and @lists_tallies(at, tallies)
+    and @has_profile(at, profile)
 }
 
 proof fn measures_agree(
@@ -188,12 +187,12 @@ proof fn measures_agree(
   means: [StepValue],
   measure: Measure,
   cycle: Cycle,
-  tallies: Tallies,
+  profile: Profile,
 ) {
-  require call.is_measuring(at, means, measure, cycle, tallies)
+  require call.is_measuring(at, means, measure, cycle, profile)
   claim every one in means {
     identical(
-      baselines.measure_at(one.value, measure, cycle, tallies.at(one.step)),
+      baselines.measure_at(one.value, measure, cycle, profile.yardstick(one.step)),
       call.value_at(at, one.step),
     )
   }
@@ -205,20 +204,20 @@ proof fn reasons_by_place(
   means: [StepValue],
   measure: Measure,
   cycle: Cycle,
-  tallies: Tallies,
+  profile: Profile,
 ) {
   require anchor < call.anchors.size and not call.applies(:no_readings, anchor)
-  require call.is_measuring(call.anchors[anchor], means, measure, cycle, tallies)
+  require call.is_measuring(call.anchors[anchor], means, measure, cycle, profile)
   claim call.applies(:no_matching_baseline, anchor) == every one in means {
-    baselines.measure_at(one.value, measure, cycle, tallies.at(one.step)) is none
+    baselines.measure_at(one.value, measure, cycle, profile.yardstick(one.step)) is none
   }
 
   claim call.applies(:overflow, anchor) == any one in means {
-    baselines.measure_at(one.value, measure, cycle, tallies.at(one.step)) is some(number)
+    baselines.measure_at(one.value, measure, cycle, profile.yardstick(one.step)) is some(number)
       and not number.is_finite()
   }
 
-  measures_agree(call, call.anchors[anchor], means, measure, cycle, tallies)
+  measures_agree(call, call.anchors[anchor], means, measure, cycle, profile)
 }
 
 proof fn values_by_place(
@@ -227,11 +226,11 @@ proof fn values_by_place(
   means: [StepValue],
   measure: Measure,
   cycle: Cycle,
-  tallies: Tallies,
+  profile: Profile,
   measured: [StepValue],
 ) {
-  require call.is_measuring(at, means, measure, cycle, tallies)
-  require baselines.is_by_place(measured, means, measure, cycle, tallies)
+  require call.is_measuring(at, means, measure, cycle, profile)
+  require baselines.is_by_place(measured, means, measure, cycle, profile)
   claim call.lists_values(at, measured)
 }
 
