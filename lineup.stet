@@ -19,7 +19,7 @@ import ./core/steps { StepValue }
 import ./core/timeline { Event }
 import ./core/totals
 
-part terms, proofs/lemmas
+part tracks, terms, proofs/lemmas
 
 pub type Baseline = baselines.Baseline
 pub type Cycle = cycles.Cycle
@@ -279,6 +279,7 @@ pub fn line_up(
   if result_bytes(window, cycle, with_totals, 0) > max_bytes { fail :too_large }
 
   samples = series.samples_of(readings)
+  checked = Call { samples, anchors, window, overlap, baseline }
   events = timeline.events_of(anchors)
   var used = List<Track>(), excluded = List<Exclusion>()
   for anchor in 0..anchors.size {
@@ -288,18 +289,13 @@ pub fn line_up(
     invariant result_bytes(window, cycle, with_totals, used.size) <= max_bytes
     invariant lists_each_once(used, excluded, anchor)
     invariant call.is_as_cut(used, excluded, anchor)
-    invariant every track in used {
-      call.has_right_span(track) and call.has_right_baseline(track) and call.shows_samples(track)
-    }
-
+    invariant every track in used { call.is_right_track(track) }
     invariant used.sum(track => track.baseline?.places.size else 0)
       == if cycle is none { 0 } else { used.size * window.step_count() }
     invariant used.sum(track => track.totals.size)
       == if with_totals { used.size * window.step_count() } else { 0 }
 
-    var track = cut_track(
-      samples, events, anchors, anchor, window, overlap, baseline,
-    ) catch reason {
+    var track = checked.cut_track(events, anchor) catch reason {
       excluded.push(Exclusion { anchor, reason })
       continue
     }
@@ -374,99 +370,6 @@ fn result_bytes(window: Window, cycle: Cycle?, with_totals: Bool, track_count: S
   }
 
   i128(window.step_count()) * (per_step + per_track * track_count)
-}
-
-fn cut_track(
-  samples: [Sample],
-  events: [Event],
-  anchors: [Int],
-  anchor: Size,
-  window: Window,
-  overlap: Overlap,
-  baseline: Baseline?,
-) -> Track fails Reason {
-  proved require anchor < anchors.size
-    and timeline.is_in_order(events)
-    and timeline.lists_all(events, anchors)
-    and series.is_in_order(samples)
-  proved require window.is_valid() and if baseline is some(asked) { asked.is_valid() }
-  proved require if baseline?.cycle is some(cycle) { cycle.is_valid_for(window) }
-  spec call = Call { samples, anchors, window, overlap, baseline }
-
-  claim if fails reason { call.is_first_reason(reason, anchor) }
-  claim if succeeds { call.has_no_reason(anchor) }
-  claim if succeeds { call.has_right_span(result) }
-  claim if succeeds { call.has_right_baseline(result) }
-  claim if succeeds { call.has_right_values(result) }
-  claim if succeeds { call.shows_samples(result) }
-  claim if succeeds { call.has_right_places(result) }
-  claim if succeeds {
-    any value in result.values { value is not none }
-  }
-
-  claim if succeeds and baseline is some(asked) and asked.cycle is some(cycle) {
-    is_backed_by_places(result, asked.measure, cycle)
-  }
-
-  claim if succeeds and baseline is some(asked) and asked.measure is not :difference {
-    call.divides_by_no_zero(result)
-  }
-
-  claim if succeeds and overlap is not :share { stays_clear(result, anchors, events, window) }
-  claim if succeeds {
-    result.anchor == anchor
-      and result.values.size == window.step_count()
-      and result.totals.is_empty()
-  }
-
-  event = Event { anchor, at: anchors[anchor] }
-  room = collisions.room_for(event, events, window, overlap)
-  span = window.span().within(room)
-
-  // Without this step, showing that the track stays clear takes a long search.
-  prove overlap is :share
-    or every other in events { collisions.keeps_clear(event, span, other, window) }
-  kept = series.around(samples, event.at, span)
-  if kept.is_empty() { fail :no_readings }
-
-  // The values are spread over all the window's steps only once the anchor is sure to be used.
-  means = steps.means_of(kept, event.at, window)
-  proof means_agree(call, event.at, span, kept, means)
-  prove call.is_clear_before(4, anchor)
-
-  wanted = baseline else {
-    plain = Track { anchor, span, baseline: none, values: steps.spread(means, window) }
-    proof spread_is_right(call, plain, means)
-    return plain
-  }
-
-  asked = Span { from: wanted.from, to: wanted.to }
-  pieces = collisions.baseline_spans(asked, event.at, room, events, window, overlap)
-  proof baseline_values_agree(call, event.at, pieces)
-  level = baselines.level_for(wanted, samples, event.at, pieces)
-
-  // Without these steps, finding the anchor's reason or showing that it has none takes a long
-  // search.
-  prove identical(statistics.mean(call.baseline_values(event.at)), level.mean)
-  prove call.is_clear_before(5, anchor)
-  if wanted.cycle is some(cycle) {
-    profile = cycles.profile_for(cycle, window, samples, event.at, level.spans, level.count)
-    proof places_agree(call, event.at, level.spans, profile)
-    proof reasons_by_place(call, anchor, means, wanted.measure, cycle, profile)
-    by_place = baselines.measure_by_place(means, wanted.measure, cycle, profile)
-    proof values_by_place(call, event.at, means, wanted.measure, cycle, profile, by_place)
-    places = profile.places()
-    values = steps.spread(by_place, window)
-    cyclic = Track { anchor, span, baseline: Level { ..level, places }, values }
-    proof spread_is_right(call, cyclic, by_place)
-    return cyclic
-  }
-
-  proof reasons_for_whole(call, anchor, means, wanted.measure, level.mean)
-  measured = baselines.measure_all(means, wanted.measure, level.mean)
-  track = Track { anchor, span, baseline: level, values: steps.spread(measured, window) }
-  proof spread_is_right(call, track, measured)
-  track
 }
 
 // Counts and summarizes each step. A row has one used anchor's values, or else its totals.

@@ -37,9 +37,10 @@ fn expect_same_exclusions(
     cycle: baseline.cycle.map(cycle => Cycle { ..cycle, length: cycle.length * stretch }),
   }
 
+  call = Call { samples, anchors: times, window: wide, overlap, baseline: long }
   excluded = line_up(readings, anchors, window, overlap, baseline).excluded
   for left_out in excluded {
-    _ = cut_track(samples, events, times, left_out.anchor, wide, overlap, long) catch reason {
+    _ = call.cut_track(events, left_out.anchor) catch reason {
       expect reason == left_out.reason
       continue
     }

@@ -93,15 +93,6 @@ spec fn step_mean(samples: [Sample], at: Int, span: Span, k: Int, window: Window
   statistics.mean(in_step.map(sample => sample.value))
 }
 
-// The arguments of one call of `line_up`. Its samples are the readings that aren't missing.
-data Call {
-  samples: List<Sample>,
-  anchors: List<Int>,
-  window: Window,
-  overlap: Overlap,
-  baseline: Baseline?,
-}
-
 spec fn Call.has_invalid_cycle(self) -> Bool {
   @baseline?.cycle is some(cycle) and not cycle.is_valid_for(@window)
 }
@@ -135,7 +126,10 @@ spec fn Call.has_right_span(self, track: Track) -> Bool {
 spec fn Call.has_right_baseline(self, track: Track) -> Bool {
   at = @anchors.get(track.anchor) else return false
   if @baseline is none { return track.baseline is none }
-  level = track.baseline else return false
+  track.baseline is some(level) and @is_right_level(at, level)
+}
+
+spec fn Call.is_right_level(self, at: Int, level: Level) -> Bool {
   values =
     @samples.filter(sample => spans.cover(level.spans, sample.at - at)).map(sample => sample.value)
   spans.are_separate(level.spans)
@@ -149,9 +143,14 @@ spec fn Call.has_right_baseline(self, track: Track) -> Bool {
 spec fn Call.has_right_places(self, track: Track) -> Bool {
   at = @anchors.get(track.anchor) else return false
   level = track.baseline else return @baseline is none
-  if @baseline?.cycle is none { return level.places.is_empty() }
-  level.places.size == track.values.size
-    and every k, place in level.places { cycles.describes(place, @place_values(at, k)) }
+  @are_right_places(at, level.places)
+}
+
+spec fn Call.are_right_places(self, at: Int, places: [Place]) -> Bool {
+  if @baseline?.cycle is none { return places.is_empty() }
+  @window.is_valid()
+    and places.size == @window.step_count()
+    and every k, place in places { cycles.describes(place, @place_values(at, k)) }
 }
 
 // Each value has a place beside it that shows a fair amount to measure against. This doesn't depend
@@ -328,8 +327,9 @@ spec fn rank(reason: Reason) -> Int {
     :overlaps(_) => 2
     :no_readings => 3
     :too_little_baseline(_) => 4
-    :baseline_not_positive(_) | :no_matching_baseline => 5
-    :overflow => 6
+    :baseline_not_positive(_) => 5
+    :no_matching_baseline => 6
+    :overflow => 7
   }
 }
 
@@ -388,19 +388,13 @@ spec fn Call.is_usable(self, index: Int) -> Bool {
 
 spec fn Call.cuts(self, track: Track) -> Bool {
   events = timeline.events_of(@anchors)
-  @can_cut(track.anchor)
-    and cut_track(
-      @samples, events, @anchors, track.anchor, @window, @overlap, @baseline,
-    ) returns cut
-    and identical(cut, track)
+  @can_cut(track.anchor) and @cut_track(events, track.anchor) returns cut and identical(cut, track)
 }
 
 spec fn Call.leaves_out(self, left_out: Exclusion) -> Bool {
   events = timeline.events_of(@anchors)
   @can_cut(left_out.anchor)
-    and cut_track(
-      @samples, events, @anchors, left_out.anchor, @window, @overlap, @baseline,
-    ) fails reason
+    and @cut_track(events, left_out.anchor) fails reason
     and identical(reason, left_out.reason)
 }
 

@@ -28,13 +28,12 @@ pub fn Baseline.is_valid(self) -> Bool {
   @from < @to <= 0 and @min_readings >= 1
 }
 
-// Works out an anchor's baseline from the samples in the pieces that it may use. It leaves a
-// cycle's places to the caller.
-pub fn level_for(baseline: Baseline, samples: [Sample], at: Int, take pieces: List<Span>) -> Level
+// Returns the number of samples in the pieces that an anchor's baseline may use, and their mean.
+// Fails if there are too few, or if the values can't be measured against that mean.
+pub fn count_and_mean(baseline: Baseline, samples: [Sample], at: Int, pieces: [Span]) -> (Size, F64)
     fails Reason {
   require baseline.is_valid()
   proved require series.is_in_order(samples) and spans.are_separate(pieces)
-  claim if succeeds { result.spans == old pieces }
 
   earlier = series.values_in(samples, at, pieces)
   if earlier.size < baseline.min_readings {
@@ -47,7 +46,7 @@ pub fn level_for(baseline: Baseline, samples: [Sample], at: Int, take pieces: Li
     if mean <= 0.0 { fail :baseline_not_positive(mean) }
   }
 
-  Level { spans: pieces, count: earlier.size, mean }
+  (earlier.size, mean)
 }
 
 // Such a measure needs a mean above zero. A negative one would show a rise as a fall, and one that

@@ -80,22 +80,38 @@ spec fn Call.lists_values(self, at: Int, values: [StepValue]) -> Bool {
     }
 }
 
-proof fn spread_is_right(call: Call, track: Track, values: [StepValue]) {
-  require track.anchor < call.anchors.size
+// All that the claims on `line_up` need to know of a track by itself.
+spec fn Call.is_right_track(self, track: Track) -> Bool {
+  @window.is_valid()
+    and track.values.size == @window.step_count()
+    and @has_right_span(track)
+    and @has_right_baseline(track)
+    and @has_right_places(track)
+    and @has_right_values(track)
+    and @shows_samples(track)
+    and (any value in track.values { value is not none })
+    and (if @baseline is some(asked) and asked.cycle is some(cycle) {
+      is_backed_by_places(track, asked.measure, cycle)
+    })
+    and if @baseline is some(asked) and asked.measure is not :difference {
+      @divides_by_no_zero(track)
+    }
+}
+
+proof fn track_is_right(call: Call, track: Track, values: [StepValue]) {
+  require call.can_cut(track.anchor) and call.has_no_reason(track.anchor)
 
   spec at = call.anchors[track.anchor]
 
-  require call.has_right_span(track) and call.lists_values(at, values) and not values.is_empty()
+  require call.has_right_span(track) and call.has_right_baseline(track)
+  require call.has_right_places(track)
+  require call.lists_values(at, values) and not values.is_empty()
   require steps.is_spread(track.values, values, call.window)
-  require call.baseline is none
-    or (track.baseline is some(level)
-      and identical(statistics.mean(call.baseline_values(at)), level.mean))
 
-  claim call.has_right_values(track) and call.shows_samples(track)
-  claim any value in track.values { value is not none }
-  claim every k, value in track.values { value is none or call.can_measure(at, k) }
+  claim call.is_right_track(track)
 
   kept_means_agree(call, at, track.span)
+  if track.baseline is some(level) { baseline_values_agree(call, at, level.spans) }
   prove every k, value in track.values { identical(value, call.value_at(at, k)) }
 }
 
@@ -110,22 +126,28 @@ proof fn baseline_values_agree(call: Call, at: Int, pieces: [Span]) {
   )
 }
 
-// Whether no reason with a lower rank than this is true of the anchor.
-spec fn Call.is_clear_before(self, row: Int, anchor: Size) -> Bool {
-  every other: Reason { rank(other) >= row or not @applies(other, anchor) }
+// Whether no reason that's listed above this one is true of the anchor, and nor is this one.
+spec fn Call.is_clear_through(self, reason: Reason, anchor: Size) -> Bool {
+  every other: Reason { rank(other) > rank(reason) or not @applies(other, anchor) }
 }
 
-proof fn reasons_for_whole(
-  call: Call,
-  anchor: Size,
-  means: [StepValue],
-  measure: Measure,
-  mean: F64,
-) {
-  require anchor < call.anchors.size
-  require call.baseline is some(asked) and asked.measure == measure and asked.cycle is none
+// Whether only its baseline could still exclude the anchor, and these are its unmeasured values and
+// its baseline's pieces.
+spec fn Call.can_measure_with(self, anchor: Size, means: [StepValue], pieces: [Span]) -> Bool {
+  at = @anchors.get(anchor) else return false
+  @can_cut(anchor)
+    and @is_clear_through(:no_readings, anchor)
+    and @lists_means(at, means)
+    and spans.are_separate(pieces)
+    and every offset: Int { spans.cover(pieces, offset) == @looks_back_to(at, offset) }
+}
+
+// Says what `measure_all` does with these values, in the terms of the call.
+proof fn measuring_whole(call: Call, anchor: Size, means: [StepValue], mean: F64) {
+  require anchor < call.anchors.size and call.baseline is not none and call.baseline?.cycle is none
 
   spec at = call.anchors[anchor]
+  spec measure = call.baseline?.measure else :difference
 
   require identical(statistics.mean(call.baseline_values(at)), mean)
   require call.lists_means(at, means)
@@ -140,98 +162,41 @@ proof fn reasons_for_whole(
   }))
 }
 
-proof fn places_agree(call: Call, at: Int, pieces: [Span], profile: Profile) {
-  require call.window.is_valid()
-  require every offset: Int {
-    spans.cover(pieces, offset) == call.looks_back_to(at, offset)
-  }
+// Says what `measure_by_place` does with these values, in the terms of the call.
+proof fn measuring_by_place(
+  call: Call,
+  anchor: Size,
+  means: [StepValue],
+  pieces: [Span],
+  profile: Profile,
+) {
+  require call.can_measure_with(anchor, means, pieces)
 
+  spec at = call.anchors[anchor]
   spec earlier = call.samples.filter(sample => spans.cover(pieces, sample.at - at))
 
   require call.baseline?.cycle is some(cycle) and every k in 0..call.window.step_count() {
     cycles.sums_up(profile.yardstick(k), cycles.values_for(cycle, call.window, k, earlier, at))
   }
 
-  claim call.has_profile(at, profile)
-
-  prove identical(earlier, call.samples.filter(sample => call.looks_back_to(at, sample.at - at)))
-}
-
-spec fn Call.has_profile(self, at: Int, profile: Profile) -> Bool {
-  @window.is_valid() and every k in 0..@window.step_count() {
-    cycles.sums_up(profile.yardstick(k), @place_values(at, k))
+  claim every k in 0..call.window.step_count() {
+    cycles.sums_up(profile.yardstick(k), call.place_values(at, k))
   }
-}
 
-// Whether these are the anchor's unmeasured values and its places, and the call's measure and
-// cycle.
-spec fn Call.is_measuring(
-  self,
-  at: Int,
-  means: [StepValue],
-  measure: Measure,
-  cycle: Cycle,
-  profile: Profile,
-) -> Bool {
-  @baseline is some(asked)
-    and asked.measure == measure
-    and asked.cycle == cycle
-    and cycle.min_readings >= 1
-    and @lists_means(at, means)
-    and @has_profile(at, profile)
-}
-
-proof fn measures_agree(
-  call: Call,
-  at: Int,
-  means: [StepValue],
-  measure: Measure,
-  cycle: Cycle,
-  profile: Profile,
-) {
-  require call.is_measuring(at, means, measure, cycle, profile)
-  claim every one in means {
+  claim call.baseline is some(asked) and asked.cycle is some(cycle) and every one in means {
     identical(
-      baselines.measure_at(one.value, measure, cycle, profile.yardstick(one.step)),
+      baselines.measure_at(one.value, asked.measure, cycle, profile.yardstick(one.step)),
       call.value_at(at, one.step),
     )
   }
-}
 
-proof fn reasons_by_place(
-  call: Call,
-  anchor: Size,
-  means: [StepValue],
-  measure: Measure,
-  cycle: Cycle,
-  profile: Profile,
-) {
-  require anchor < call.anchors.size and not call.applies(:no_readings, anchor)
-  require call.is_measuring(call.anchors[anchor], means, measure, cycle, profile)
-  claim call.applies(:no_matching_baseline, anchor) == every one in means {
-    baselines.measure_at(one.value, measure, cycle, profile.yardstick(one.step)) is none
-  }
-
+  claim call.applies(:no_matching_baseline, anchor)
+    == every one in means { call.value_at(at, one.step) is none }
   claim call.applies(:overflow, anchor) == any one in means {
-    baselines.measure_at(one.value, measure, cycle, profile.yardstick(one.step)) is some(number)
-      and not number.is_finite()
+    call.value_at(at, one.step) is some(number) and not number.is_finite()
   }
 
-  measures_agree(call, call.anchors[anchor], means, measure, cycle, profile)
-}
-
-proof fn values_by_place(
-  call: Call,
-  at: Int,
-  means: [StepValue],
-  measure: Measure,
-  cycle: Cycle,
-  profile: Profile,
-  measured: [StepValue],
-) {
-  require call.is_measuring(at, means, measure, cycle, profile)
-  require baselines.is_by_place(measured, means, measure, cycle, profile)
-  claim call.lists_values(at, measured)
+  prove identical(earlier, call.samples.filter(sample => call.looks_back_to(at, sample.at - at)))
 }
 
 // Of the first `count` anchors, returns the first one that no other takes this time from. It's -1
