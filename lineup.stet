@@ -19,7 +19,10 @@ import ./core/steps { StepValue }
 import ./core/timeline { Event }
 import ./core/totals
 
-part tracks, terms, proofs/lemmas
+part tracks
+part promises/failures, promises/anchors, promises/windows
+part promises/baselines, promises/values, promises/totals
+part proofs/tracks, proofs/line_up
 
 pub type Baseline = baselines.Baseline
 pub type Cycle = cycles.Cycle
@@ -103,170 +106,70 @@ pub fn line_up(
 ) -> Lineup fails Problem {
   spec call = Call { samples: series.samples_of(readings), anchors, window, overlap, baseline }
 
+  // Each group of claims has a file in promises/, which says what they mean and cites the rules in
+  // NOTES.md by number. Rule 12 is about time, and has tests in place of a claim.
+
   // `summarize` would panic on a NaN. That a mean of finite readings isn't one is only tested.
   claim never panics except [statistics.summarize]
 
-  claim fails
-    == (not window.is_valid()
-      or (baseline is some(asked) and not asked.is_valid())
-      or call.has_invalid_cycle()
-      or readings.any(is_not_finite)
-      or call.needs_more_than(max_bytes, with_totals))
-
-  // A refusal names what's wrong, and of the readings that aren't finite, it names the first.
+  // Failures: rule 6.
+  claim fails == call.must_fail(readings, max_bytes, with_totals)
   claim if fails :invalid_window { not window.is_valid() }
-  claim if fails :invalid_baseline { baseline is some(asked) and not asked.is_valid() }
-  claim if fails :not_finite(index) {
-    index < readings.size
-      and is_not_finite(readings[index])
-      and every earlier in 0..index { not is_not_finite(readings[earlier]) }
-  }
-
-  // A cycle is checked right after the window and the baseline.
-  claim (fails :invalid_cycle)
-    == (window.is_valid()
-      and baseline is some(asked)
-      and asked.is_valid()
-      and call.has_invalid_cycle())
-
+  claim if fails :invalid_baseline { call.has_invalid_baseline() }
+  claim (fails :invalid_cycle) == call.fails_first_on_cycle()
+  claim if fails :not_finite(index) { is_first_not_finite(readings, index) }
   claim if fails :too_large { call.needs_more_than(max_bytes, with_totals) }
-
-  // However long the window and however many the anchors, the result stays within the limit.
   claim if succeeds { bytes_in(result) <= max_bytes }
 
-  // Every anchor is either used or excluded, exactly once.
+  // Anchors: rules 3 and 7.
   claim if succeeds { lists_each_once(result.used, result.excluded, anchors.size) }
-
-  // Both lists keep the order in which the anchors were given.
   claim if succeeds { keeps_order(result.used, result.excluded) }
-
-  // An anchor's reason is true of it, and no reason that's listed before that one is.
   claim if succeeds {
-    every left_out in result.excluded { call.is_first_reason(left_out.reason, left_out.anchor) }
+    result.excluded.all(out => call.is_first_reason(out.reason, out.anchor))
   }
 
-  // No reason is true of an anchor that's used. So an anchor is used exactly when it has none.
+  claim if succeeds { result.used.all(track => call.has_no_reason(track.anchor)) }
+  claim if succeeds { result.used.all(track => has_a_value(track)) }
+
+  // Windows: rule 2.
+  claim if succeeds { result.used.all(track => call.has_right_span(track)) }
+  claim if succeeds { call.loses_no_reading(result.used, result.excluded) }
+  claim if succeeds { call.gives_no_time_twice(result.used) }
+
+  // Baselines: rules 1, 6 and 8.
+  claim if succeeds { result.used.all(track => call.has_right_baseline(track)) }
+  claim if succeeds { result.used.all(track => call.has_right_places(track)) }
+  claim if succeeds { result.used.all(track => call.loses_only_to_others(track)) }
   claim if succeeds {
-    every track in result.used { call.has_no_reason(track.anchor) }
+    result.used.all(track => call.stops_at_previous_window(track))
   }
 
-  // An offset counts exactly the anchors that have a value there, and has no summary without one.
+  claim if succeeds { result.used.all(track => call.avoids_every_window(track)) }
+
+  // Values: rules 1, 4, 5, 6 and 9.
+  claim if succeeds { result.used.all(track => call.has_right_values(track)) }
+  claim if succeeds {
+    result.used.all(track => call.shows_readings(track, readings))
+  }
+
+  claim if succeeds { result.used.all(track => call.has_enough_at_places(track)) }
+  claim if succeeds {
+    result.used.all(track => call.divides_only_above_zero(track))
+  }
+
+  claim if succeeds { are_steps(result.offsets, window) }
   claim if succeeds { counts_contributors(result.offsets, value_rows(result.used)) }
-
-  // A summary is made from each of those values once, and from nothing else.
   claim if succeeds {
     summarizes_contributors(result.offsets, value_rows(result.used))
   }
 
-  // The offsets are the window's steps.
-  claim if succeeds { are_steps(result.offsets, window) }
+  // Totals: rules 1, 5, 7 and 10. Rule 11 compares two calls, and is `totals_change_nothing_else`.
+  claim if succeeds and not with_totals { has_no_totals(result) }
+  claim if succeeds and with_totals { result.used.all(track => has_right_totals(track, window)) }
+  claim if succeeds { result.used.all(track => totals_skip_nothing(track, window)) }
+  claim if succeeds and with_totals { has_right_total_summaries(result, window) }
 
-  // An anchor has a value at a step exactly when a reading with a value is in its part of that
-  // step, and any cycle has a usable place there.
-  claim if succeeds {
-    every track in result.used { call.shows_readings(track, readings) }
-  }
-
-  // That value is the mean of just those readings, measured against the anchor's own baseline.
-  // With a cycle, that's all of the baseline's readings at the step's place, and no others.
-  claim if succeeds {
-    every track in result.used { call.has_right_values(track) }
-  }
-
-  // With a cycle, each offset has the count and the mean of those readings, whether or not it has a
-  // value.
-  claim if succeeds {
-    every track in result.used { call.has_right_places(track) }
-  }
-
-  // No value is made up from too few readings, or by dividing by a day when the shop was shut.
-  claim if succeeds and baseline is some(asked) and asked.cycle is some(given) {
-    every track in result.used { is_backed_by_places(track, asked.measure, given) }
-  }
-
-  // No ratio or percent change is taken against what rounding left of readings that cancel.
-  claim if succeeds and baseline is some(asked) and asked.measure is not :difference {
-    every track in result.used { call.divides_by_no_zero(track) }
-  }
-
-  // No anchor passes for used while it adds nothing to any offset.
-  claim if succeeds {
-    every track in result.used {
-      any value in track.values { value is not none }
-    }
-  }
-
-  // A window is whole, except that the midpoint rule takes out just the times that a nearer
-  // anchor's window reaches.
-  claim if succeeds {
-    every track in result.used { call.has_right_span(track) }
-  }
-
-  // A baseline has all the offsets that were asked for, except those that go to another anchor, in
-  // separate pieces. Its count and its mean are those of the readings there that aren't missing.
-  claim if succeeds {
-    every track in result.used { call.has_right_baseline(track) }
-  }
-
-  // A baseline loses a time only to another anchor's window or an earlier anchor's baseline.
-  claim if succeeds {
-    every track in result.used { call.loses_only_to_others(track) }
-  }
-
-  // A baseline that reaches its own window goes back just to the end of the previous one.
-  claim if succeeds and baseline is some(asked) and asked.to >= -window.before {
-    every track in result.used { call.stops_at_previous_window(track) }
-  }
-
-  // Unless windows are shared, a baseline that ends by its window's start is outside every window.
-  claim if succeeds
-      and overlap is not :share
-      and baseline is some(asked)
-      and asked.to <= -window.before {
-    every track in result.used { call.avoids_every_window(track) }
-  }
-
-  // Unless overlaps are dropped, no reading in any anchor's window goes to nobody.
-  claim if succeeds and overlap is not :drop {
-    every sample in call.samples { call.accounts_for(sample.at, result.used, result.excluded) }
-  }
-
-  // Unless windows are shared, no time belongs to two anchors, in their windows or their baselines.
-  claim if succeeds and overlap is not :share {
-    every a in result.used {
-      every b in result.used { a.anchor == b.anchor or are_apart(a, b, anchors) }
-    }
-  }
-
-  // There are no totals unless they're asked for.
-  claim if succeeds and not with_totals {
-    result.totals.is_empty() and every track in result.used { track.totals.is_empty() }
-  }
-
-  // From offset 0 on, an anchor's total is its previous one plus its own value there. It has none
-  // before that, or if either of those is missing, or if their sum overflows.
-  claim if succeeds and with_totals {
-    every track in result.used {
-      totals.add_up(track.totals, track.values, spans.anchor_step(window))
-    }
-  }
-
-  // No total is infinite or NaN, or passes over a missing value as if it were zero.
-  claim if succeeds {
-    every track in result.used {
-      totals.skip_nothing(track.totals, track.values, spans.anchor_step(window))
-    }
-  }
-
-  // Each step counts exactly the anchors that have a total there, and summarizes just those totals.
-  claim if succeeds and with_totals {
-    are_steps(result.totals, window)
-      and counts_contributors(result.totals, total_rows(result.used))
-      and summarizes_contributors(result.totals, total_rows(result.used))
-  }
-
-  // Totals aside, each anchor comes out as it does from `cut_track`, which knows nothing of them.
-  // `totals_change_nothing_else` rests on this.
+  // This one only serves the proof of rule 11.
   claim if succeeds { call.is_as_cut(result.used, result.excluded, anchors.size) }
 
   if not window.is_valid() { fail :invalid_window }
@@ -308,12 +211,7 @@ pub fn line_up(
     if result_bytes(window, cycle, with_totals, used.size) > max_bytes { fail :too_large }
   }
 
-  prove if overlap is not :drop {
-    every sample in samples { call.accounts_for(sample.at, used, excluded) }
-  } by {
-    nothing_is_lost(call, used, excluded)
-  }
-
+  proof nothing_is_lost(call, used, excluded)
   proof all_are_apart(call, events, used)
 
   Lineup {
@@ -325,30 +223,6 @@ pub fn line_up(
     },
     used,
     excluded,
-  }
-}
-
-// If a call succeeds both with totals and without, the two answers differ only by the totals.
-pub proof fn totals_change_nothing_else(
-  readings: [Reading],
-  anchors: [Int],
-  window: Window,
-  overlap: Overlap,
-  baseline: Baseline?,
-  max_bytes: Int,
-) {
-  claim if line_up(readings, anchors, window, overlap, baseline, max_bytes) returns plain
-      and line_up(readings, anchors, window, overlap, baseline, max_bytes, true) returns totaled {
-    identical(plain.offsets, totaled.offsets)
-      and identical(plain.excluded, totaled.excluded)
-      and identical(plain.used, totaled.used.map(track => without_totals(track)))
-  }
-
-  if line_up(readings, anchors, window, overlap, baseline, max_bytes) returns plain
-      and line_up(readings, anchors, window, overlap, baseline, max_bytes, true) returns totaled {
-    call = Call { samples: series.samples_of(readings), anchors, window, overlap, baseline }
-    cuts_agree(call, plain, totaled)
-    offsets_agree(window, plain, totaled)
   }
 }
 

@@ -1,6 +1,52 @@
-// Lemmas for the proofs in lineup.stet.
+// Terms and lemmas that serve only the proofs in tracks.stet.
 
 part of lineup
+
+// Whether the call has passed its checks, and has this anchor.
+spec fn Call.can_cut(self, anchor: Size) -> Bool {
+  anchor < @anchors.size
+    and series.is_in_order(@samples)
+    and @window.is_valid()
+    and not @has_invalid_baseline()
+    and not @has_invalid_cycle()
+}
+
+// All that the claims on `line_up` need to know of a track by itself.
+spec fn Call.is_right_track(self, track: Track) -> Bool {
+  @window.is_valid()
+    and track.values.size == @window.step_count()
+    and has_a_value(track)
+    and @has_right_span(track)
+    and @has_right_baseline(track)
+    and @has_right_places(track)
+    and @has_right_values(track)
+    and @shows_samples(track)
+    and @has_enough_at_places(track)
+    and @divides_only_above_zero(track)
+}
+
+// Like `shows_readings`, but for the samples, which are all that `cut_track` has.
+spec fn Call.shows_samples(self, track: Track) -> Bool {
+  at = @anchors.get(track.anchor) else return false
+  every k, value in track.values {
+    (value is not none)
+      == (@can_measure(at, k)
+        and any sample in @samples { is_in_step(track.span, k, sample.at - at, @window) })
+  }
+}
+
+// Whether a track stays on its own side of the border with every other anchor.
+spec fn stays_clear(track: Track, anchors: [Int], events: [Event], window: Window) -> Bool {
+  at = anchors.get(track.anchor) else return false
+  event = Event { anchor: track.anchor, at }
+  every other in events { collisions.keeps_clear(event, track.span, other, window) }
+}
+
+// Like `kept_mean`, but for a span that the code has worked out.
+spec fn step_mean(samples: [Sample], at: Int, span: Span, k: Int, window: Window) -> F64? {
+  in_step = samples.filter(sample => is_in_step(span, k, sample.at - at, window))
+  statistics.mean(in_step.map(sample => sample.value))
+}
 
 proof fn filter_twice(samples: [Sample], at: Int, span: Span, k: Int, window: Window) {
   claim identical(
@@ -62,13 +108,6 @@ proof fn means_agree(call: Call, at: Int, span: Span, kept: [Sample], means: [St
   }
 }
 
-// An anchor's value at step `k`, which is measured if there's a baseline.
-spec fn Call.value_at(self, at: Int, k: Int) -> F64? {
-  mean = try @kept_mean(at, k)
-  asked = @baseline else return mean
-  baselines.measure_one(mean, asked.measure, try @expected_mean(at, k))
-}
-
 // Whether these are the anchor's values, at every step that has one.
 spec fn Call.lists_values(self, at: Int, values: [StepValue]) -> Bool {
   @window.is_valid()
@@ -77,24 +116,6 @@ spec fn Call.lists_values(self, at: Int, values: [StepValue]) -> Bool {
     })
     and every k in 0..@window.step_count() {
       @value_at(at, k) is none or any one in values { one.step == k }
-    }
-}
-
-// All that the claims on `line_up` need to know of a track by itself.
-spec fn Call.is_right_track(self, track: Track) -> Bool {
-  @window.is_valid()
-    and track.values.size == @window.step_count()
-    and @has_right_span(track)
-    and @has_right_baseline(track)
-    and @has_right_places(track)
-    and @has_right_values(track)
-    and @shows_samples(track)
-    and (any value in track.values { value is not none })
-    and (if @baseline is some(asked) and asked.cycle is some(cycle) {
-      is_backed_by_places(track, asked.measure, cycle)
-    })
-    and if @baseline is some(asked) and asked.measure is not :difference {
-      @divides_by_no_zero(track)
     }
 }
 
@@ -197,85 +218,4 @@ proof fn measuring_by_place(
   }
 
   prove identical(earlier, call.samples.filter(sample => call.looks_back_to(at, sample.at - at)))
-}
-
-// Of the first `count` anchors, returns the first one that no other takes this time from. It's -1
-// if no window reaches the time.
-spec fn winner(anchors: [Int], count: Int, time: Int, window: Window) -> Int {
-  require 0 <= count <= anchors.size
-  claim -1 <= result < count
-  claim if result < 0 {
-    every other in 0..count { not window.reaches(time - anchors[other]) }
-  } else {
-    window.reaches(time - anchors[result])
-      and (every other in 0..result { anchors[other] != anchors[result] })
-      and every other in 0..count {
-        not collisions.wins(anchors[other], anchors[result], time, window)
-      }
-  }
-
-  if count == 0 { return -1 }
-  best = winner(anchors, count - 1, time, window)
-  at = anchors[count - 1]
-  is_better = if best < 0 {
-    window.reaches(time - at)
-  } else {
-    collisions.wins(at, anchors[best], time, window)
-  }
-
-  if is_better { count - 1 } else { best }
-}
-
-proof fn is_listed(used: [Track], excluded: [Exclusion], anchor_count: Int, anchor: Int) {
-  require lists_each_once(used, excluded, anchor_count) and 0 <= anchor < anchor_count
-  claim (any track in used { track.anchor == anchor })
-    or any left_out in excluded { left_out.anchor == anchor }
-}
-
-proof fn nothing_is_lost(call: Call, used: [Track], excluded: [Exclusion]) {
-  require call.overlap is not :drop and lists_each_once(used, excluded, call.anchors.size)
-  require every track in used { call.has_right_span(track) }
-  require every left_out in excluded { call.is_first_reason(left_out.reason, left_out.anchor) }
-  claim every sample in call.samples { call.accounts_for(sample.at, used, excluded) }
-
-  prove every sample in call.samples { call.accounts_for(sample.at, used, excluded) } by {
-    // The winner keeps this time, so it has readings, and only its baseline can exclude it.
-    anchor = winner(call.anchors, call.anchors.size, sample.at, call.window)
-    if anchor >= 0 { is_listed(used, excluded, call.anchors.size, anchor) }
-  }
-}
-
-proof fn cuts_agree(call: Call, plain: Lineup, totaled: Lineup) {
-  require call.is_as_cut(plain.used, plain.excluded, call.anchors.size)
-  require call.is_as_cut(totaled.used, totaled.excluded, call.anchors.size)
-  require every track in plain.used { track.totals.is_empty() }
-  claim identical(plain.excluded, totaled.excluded)
-  claim identical(plain.used, totaled.used.map(track => without_totals(track)))
-}
-
-proof fn offsets_agree(window: Window, plain: Lineup, totaled: Lineup) {
-  require identical(plain.used, totaled.used.map(track => without_totals(track)))
-  require are_steps(plain.offsets, window) and are_steps(totaled.offsets, window)
-  require counts_contributors(plain.offsets, value_rows(plain.used))
-    and counts_contributors(totaled.offsets, value_rows(totaled.used))
-  require summarizes_contributors(plain.offsets, value_rows(plain.used))
-    and summarizes_contributors(totaled.offsets, value_rows(totaled.used))
-  claim identical(plain.offsets, totaled.offsets)
-
-  prove identical(value_rows(plain.used), value_rows(totaled.used))
-  prove every k, offset in plain.offsets { identical(offset, totaled.offsets[k]) }
-}
-
-proof fn all_are_apart(call: Call, events: [Event], used: [Track]) {
-  require timeline.lists_all(events, call.anchors) and call.window.is_valid()
-  require if call.baseline is some(asked) { asked.is_valid() }
-  require every track in used {
-    call.has_right_span(track) and call.has_right_baseline(track)
-  }
-
-  require call.overlap is :share
-    or every track in used { stays_clear(track, call.anchors, events, call.window) }
-  claim call.overlap is :share or every a in used {
-    every b in used { a.anchor == b.anchor or are_apart(a, b, call.anchors) }
-  }
 }
