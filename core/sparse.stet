@@ -29,9 +29,8 @@ pub fn SparseList.map<Item: Owned + Copy, Other: Owned + Copy>(
 ) -> SparseList<Other> {
   claim every index: Int { identical(result.get(index), f(@get(index))) }
 
-  SparseList {
-    blank: f(@blank),
-    listed: @listed.map(item => f(item)),
-    keyed: Map.of(@keyed.keys(), index => (index, f(@keyed[index]))),
-  }
+  var keyed = Map<Int, Other>()
+  keyed.reserve(@keyed.size)
+  for index, item in @keyed { keyed[index] = f(item) }
+  SparseList { blank: f(@blank), listed: @listed.map(item => f(item)), keyed }
 }
