@@ -195,6 +195,8 @@ pub fn line_up(
     invariant every track in used { call.is_right_track(track) }
     invariant used.sum(track => track.baseline?.places.size else 0)
       == if cycle is none { 0 } else { used.size * window.step_count() }
+    invariant not with_totals or every track in used { track.totals.size == window.step_count() }
+    invariant used.sum(track => track.values.size) == used.size * window.step_count()
     invariant used.sum(track => track.totals.size)
       == if with_totals { used.size * window.step_count() } else { 0 }
 
@@ -214,16 +216,10 @@ pub fn line_up(
   proof nothing_is_lost(call, used, excluded)
   proof all_are_apart(call, events, used)
 
-  Lineup {
-    offsets: summarize_rows(used.map(track => track.values[..]), window),
-    totals: if with_totals {
-      summarize_rows(used.map(track => track.totals[..]), window)
-    } else {
-      []
-    },
-    used,
-    excluded,
-  }
+  offsets = summarize_rows(used.map(track => track.values[..]), window)
+  if not with_totals { return Lineup { offsets, used, excluded } }
+  summed = summarize_rows(used.map(track => track.totals[..]), window)
+  Lineup { offsets, used, excluded, totals: summed }
 }
 
 fn is_not_finite(reading: Reading) -> Bool {

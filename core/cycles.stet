@@ -48,6 +48,7 @@ pub fn profile_for(
   proved require series.is_in_order(samples) and spans.are_separate(pieces)
   proved require every piece in pieces { piece.to <= 0 }
   spec earlier = samples.filter(sample => spans.cover(pieces, sample.at - at))
+  claim result.is_for(window)
   claim every k in 0..window.step_count() {
     sums_up(result.yardstick(k), values_for(cycle, window, k, earlier, at))
   }
@@ -131,6 +132,8 @@ spec fn matches(cycle: Cycle, window: Window, k: Int, offset: Int) -> Bool {
         % cycle.length
       == 0
 }
+
+pub spec fn Profile.is_for(self, window: Window) -> Bool { @numbering.window == window }
 
 // The values of the samples that have the place of the window's step `k`.
 pub spec fn values_for(cycle: Cycle, window: Window, k: Int, samples: [Sample], at: Int) -> [F64] {

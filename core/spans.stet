@@ -79,7 +79,7 @@ pub fn Window.steps(self) -> List<Span> {
 pub fn start_of(window: Window, k: Int) -> Int { k * window.step - window.before }
 
 // Returns the number of the step that starts at the anchor, which is offset 0.
-pub fn anchor_step(window: Window) -> Size {
+pub fn anchor_step(window: Window) -> Int {
   proved require window.is_valid()
 
   // The claims on totals use this, so it mustn't quietly move where they start.

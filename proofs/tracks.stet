@@ -134,6 +134,46 @@ proof fn track_is_right(call: Call, track: Track, values: [StepValue]) {
   kept_means_agree(call, at, track.span)
   if track.baseline is some(level) { baseline_values_agree(call, at, level.spans) }
   prove every k, value in track.values { identical(value, call.value_at(at, k)) }
+  prove track.values[values[0].step] is not none
+  values_show_samples(call, track)
+  values_have_fair_divisors(call, track)
+}
+
+proof fn values_show_samples(call: Call, track: Track) {
+  require call.can_cut(track.anchor) and call.has_no_reason(track.anchor)
+  require call.has_right_span(track) and call.has_right_values(track)
+
+  spec at = call.anchors[track.anchor]
+
+  require call.baseline is none or not call.baseline_values(at).is_empty()
+
+  claim call.shows_samples(track)
+
+  kept_means_agree(call, at, track.span)
+  prove every k, value in track.values {
+    (value is not none)
+      == (call.can_measure(at, k)
+        and step_mean(call.samples, at, track.span, k, call.window) is not none)
+  }
+}
+
+proof fn values_have_fair_divisors(call: Call, track: Track) {
+  require call.can_cut(track.anchor) and call.has_no_reason(track.anchor)
+  require track.values.size == call.window.step_count()
+  require call.has_right_values(track) and call.has_right_places(track)
+
+  spec at = call.anchors[track.anchor]
+
+  require if track.baseline is some(level) {
+    identical(statistics.mean(call.baseline_values(at)), level.mean)
+  }
+
+  claim call.has_enough_at_places(track) and call.divides_only_above_zero(track)
+
+  level = track.baseline else return
+  prove not call.applies(:baseline_not_positive(0.0), track.anchor)
+  prove not call.applies(:baseline_not_positive(level.mean), track.anchor)
+  prove every k, value in track.values { value is none or call.can_measure(at, k) }
 }
 
 proof fn baseline_values_agree(call: Call, at: Int, pieces: [Span]) {
@@ -160,6 +200,7 @@ spec fn Call.can_measure_with(self, anchor: Size, means: [StepValue], pieces: [S
     and @is_clear_through(:no_readings, anchor)
     and @lists_means(at, means)
     and spans.are_separate(pieces)
+    and (every piece in pieces { piece.to <= 0 })
     and every offset: Int { spans.cover(pieces, offset) == @looks_back_to(at, offset) }
 }
 
@@ -209,6 +250,10 @@ proof fn measuring_by_place(
       baselines.measure_at(one.value, asked.measure, cycle, profile.yardstick(one.step)),
       call.value_at(at, one.step),
     )
+  }
+
+  claim every k in 0..call.window.step_count() {
+    call.value_at(at, k) is none or any one in means { one.step == k }
   }
 
   claim call.applies(:no_matching_baseline, anchor)
