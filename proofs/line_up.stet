@@ -100,5 +100,4 @@ proof fn offsets_agree(window: Window, plain: Lineup, totaled: Lineup) {
   claim identical(plain.offsets, totaled.offsets)
 
   prove identical(value_rows(plain.used), value_rows(totaled.used))
-  prove every k, offset in plain.offsets { identical(offset, totaled.offsets[k]) }
 }

@@ -131,9 +131,7 @@ proof fn track_is_right(call: Call, track: Track, values: [StepValue]) {
 
   claim call.is_right_track(track)
 
-  kept_means_agree(call, at, track.span)
   if track.baseline is some(level) { baseline_values_agree(call, at, level.spans) }
-  prove every k, value in track.values { identical(value, call.value_at(at, k)) }
   prove track.values[values[0].step] is not none
   values_show_samples(call, track)
   values_have_fair_divisors(call, track)
@@ -149,7 +147,6 @@ proof fn values_show_samples(call: Call, track: Track) {
 
   claim call.shows_samples(track)
 
-  kept_means_agree(call, at, track.span)
   prove every k, value in track.values {
     (value is not none)
       == (call.can_measure(at, k)
@@ -173,7 +170,6 @@ proof fn values_have_fair_divisors(call: Call, track: Track) {
   level = track.baseline else return
   prove not call.applies(:baseline_not_positive(0.0), track.anchor)
   prove not call.applies(:baseline_not_positive(level.mean), track.anchor)
-  prove every k, value in track.values { value is none or call.can_measure(at, k) }
 }
 
 proof fn baseline_values_agree(call: Call, at: Int, pieces: [Span]) {

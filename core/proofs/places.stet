@@ -76,20 +76,10 @@ proof fn matches_by_number(numbering: Numbering, cycle: Cycle, k: Int, offset: I
   window = numbering.window
   index = offset.floor_div(window.step) + spans.anchor_step(window)
   prove cycle.length == numbering.steps_per_cycle * window.step
-  prove k * window.step - window.before - offset.floor_div(window.step) * window.step
-    == (k - index) * window.step
-  prove matches(cycle, window, k, offset)
-    == ((k - index) * window.step % (numbering.steps_per_cycle * window.step) == 0)
-  same_remainder(k, index, numbering.steps_per_cycle)
   scaled_multiple(k - index, numbering.steps_per_cycle, window.step)
 }
 
 proof fn scaled_multiple(a: Int, n: Int, scale: Int) {
   require n > 0 and scale > 0
   claim (a * scale % (n * scale) == 0) == (a % n == 0)
-}
-
-proof fn same_remainder(k: Int, index: Int, n: Int) {
-  require n > 0 and k >= 0
-  claim ((k - index) % n == 0) == (index.floor_mod(n) == k % n)
 }
