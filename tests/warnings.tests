@@ -1,6 +1,6 @@
 // Figures that follow the rules but could mislead, with what README.md says to do about each.
 import lineup { Baseline, Cycle, Reading, Span, Window, line_up }
-import ./helpers { between, counts, daily, days, reasons }
+import ./helpers { between, counts, cycle_of, daily, days, means, reasons }
 
 // Price cuts on days 20 and 28 each lift sales by half for a week.
 fn two_cuts() -> List<Reading> {
@@ -61,4 +61,23 @@ test "a step that a midpoint cuts has the mean of the part that was kept, and th
   expect counts(found) == List.filled(8, 2)
   expect found.used.map(track => track.span)
     == [Span { from: -96, to: 84 }, Span { from: -84, to: 96 }]
+}
+
+test "a change of clocks shifts an hourly cycle, unless the times are local" {
+  // The shop is busy from 9 to 5, local time. The clocks go forward as day 7 starts.
+  is_local = each(false, true)
+  time_of = List.filled_by(9 * 24, hour => if is_local or hour < 7 * 24 { hour } else { hour - 1 })
+  readings = List.filled_by(time_of.size, hour => {
+    Reading { at: time_of[hour], value: if 9 <= hour % 24 < 17 { 100.0 } else { 10.0 } }
+  })
+
+  baseline = between(-7 * 24, -2 * 24, :percent_change, cycle: cycle_of(24))
+  found = line_up(readings, [time_of[8 * 24]], days(0, 24), :share, baseline)
+  var changes: List<F64?> = List.filled(24, 0.0)
+  if not is_local {
+    changes[9] = 900.0
+    changes[17] = -90.0
+  }
+
+  expect means(found) == changes
 }
