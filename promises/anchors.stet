@@ -25,8 +25,8 @@ spec fn Call.is_first_reason(self, reason: Reason, anchor: Size) -> Bool {
     and every other: Reason { rank(other) >= rank(reason) or not @applies(other, anchor) }
 }
 
-// No reason is true of an anchor that's used. So an anchor is used exactly when it has none. Rule
-// 7: that includes `:overflow`, so its measured values are finite.
+// No reason is true of an anchor that's used. So an anchor is used exactly when it has none.
+// Rule 7: that includes `:overflow`, so its measured values are finite.
 spec fn Call.has_no_reason(self, anchor: Size) -> Bool {
   every reason: Reason { not @applies(reason, anchor) }
 }
